@@ -1,0 +1,20 @@
+# Notes
+
+## Open questions about the spec
+- **Are fractional amounts and widths wanted?** The spec only says how whole numbers compare. Items
+  are whole numbers here, so every comparison is exact. Fractional samples are rounded first, to
+  units that the caller chooses.
+- **Is a barrier a place between two items, or an item?** The spec doesn't say, so it can be either.
+- **Which of two stretches with the same average wins?** The one that starts first, and then the
+  shorter one.
+- **What does it mean to avoid earlier picks?** Here, to share no item with them. Picks may touch.
+  Each is the best that's left, which needn't make the best set of picks overall.
+
+## Rules that must always hold
+1. The stretch I get is the one I'd find by checking every permitted stretch, with averages compared
+   exactly. I get nothing only if no stretch is permitted.
+2. No stretch crosses a barrier or breaks my width limits.
+3. A stretch's amount and width are the true totals of its items.
+4. Raising the minimum width never improves the best average.
+5. Further stretches never share an item, and each is the best that the earlier ones left.
+6. Bad input is refused with a reason, and good input is never refused.
