@@ -1,0 +1,43 @@
+// The running totals of the items, which give any stretch's totals in constant time.
+
+import ./input { Item, Problem }
+import ./stretch { Stretch }
+
+// The totals of all the items before some index. If these are drawn with the width across and the
+// amount up, a stretch's average is the slope from the point at its start to the point at its end.
+type Point { amount: Int, width: Int }
+
+pub type Totals { points: List<Point> }
+
+// Fails unless every width is positive, and every stretch's totals fit in an Int.
+pub fn Totals.of(items: [Item]) -> Totals fails Problem {
+  var points: List<Point> = [Point { amount: 0, width: 0 }]
+  points.reserve(items.size)
+  var lowest = 0, highest = 0
+  for index, item in items {
+    if item.width <= 0 { fail :width_not_positive(index) }
+    amount = i128(points[index].amount) + item.amount
+    width = i128(points[index].width) + item.width
+
+    // Of the stretches that end here, those from the lowest and highest points go furthest from 0.
+    if max(width, max(amount - lowest, highest - amount)) > Int.max_value() {
+      fail :total_too_large(index)
+    }
+
+    point = Point { amount: Int(amount), width: Int(width) }
+    lowest = min(lowest, point.amount)
+    highest = max(highest, point.amount)
+    points.push(point)
+  }
+
+  Totals { points }
+}
+
+pub fn Totals.width(self, start: Size, end: Size) -> Int {
+  @points[end].width - @points[start].width
+}
+
+pub fn Totals.stretch(self, start: Size, end: Size) -> Stretch {
+  amount = @points[end].amount - @points[start].amount
+  Stretch { start, end, amount, width: @width(start, end) }
+}
