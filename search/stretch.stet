@@ -1,5 +1,8 @@
 // A run of consecutive items, and the order in which such runs rank.
 
+// The indexes `start..end`, which leaves out `end`.
+pub data Span { start: Size, end: Size }
+
 // The items `start..end`, which leaves out `end`, with their total amount and total width.
 pub data Stretch { start: Size, end: Size, amount: Int, width: Int }
 

@@ -41,3 +41,8 @@ pub fn Totals.stretch(self, start: Size, end: Size) -> Stretch {
   amount = @points[end].amount - @points[start].amount
   Stretch { start, end, amount, width: @width(start, end) }
 }
+
+// Whether the items `middle..end` are denser than the items `start..middle`.
+pub fn Totals.bends_up(self, start: Size, middle: Size, end: Size) -> Bool {
+  @stretch(middle, end).is_denser_than(@stretch(start, middle))
+}

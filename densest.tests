@@ -1,0 +1,72 @@
+import random
+import ./model
+
+fn items_of(pairs: [(Int, Int)]) -> List<Item> {
+  pairs.map(((amount, width)) => Item { amount, width })
+}
+
+fn unit_items(amounts: [Int]) -> List<Item> { amounts.map(amount => Item { amount, width: 1 }) }
+
+fn place(found: Stretch?) -> (Int, Int)? { found.map(it => (Int(it.start), Int(it.end))) }
+
+test "the average is by width, and not by the number of items" {
+  items = items_of([(9, 1), (10, 10), (6, 2), (8, 2)])
+  expect best(items, 3) == Stretch { start: 2, end: 4, amount: 14, width: 4 }
+}
+
+test "the best stretch can be wider than it has to be" {
+  expect place(best(unit_items([0, 9, 0, 9, 0]), 2)) == (1, 4)
+}
+
+test "a stretch may be exactly the minimum width, and no narrower" {
+  items = items_of([(-4, 2), (-1, 3)])
+  expect place(best(items, 5)) == (0, 2)
+  expect best(items, each(6, Int.max_value())) is none
+}
+
+test "a stretch is never empty" {
+  min_width = each(1, 0, -1, Int.min_value())
+  expect place(best(unit_items([-3, -1, -2]), min_width)) == (1, 2)
+  expect best([], min_width) is none
+}
+
+test "of equal stretches, the first and shortest wins" {
+  expect place(best(unit_items([1, 5, 5, 5, 1, 5, 5]), 2)) == (1, 3)
+}
+
+test "averages that floats can't tell apart are compared exactly" {
+  big = 1 << 61
+  expect place(best(items_of([(big - 2, big - 1), (big - 1, big)]), 1)) == (1, 2)
+}
+
+// Each shape stresses something else: ties, long or short hulls, uneven widths, or overflow.
+type Shape = ties | noise | rising | falling | sawtooth | lopsided | huge
+
+fn Shape.item(self, index: Int, edit rng: random.Rng) -> Item {
+  width = rng.between(1, 3)
+  match self {
+    :ties => Item { amount: width * rng.below(2), width }
+    :noise => Item { amount: rng.between(-50, 50), width: rng.between(1, 9) }
+    :rising => Item { amount: width * index + rng.below(2), width }
+    :falling => Item { amount: rng.below(2) - width * index, width }
+    :sawtooth => Item { amount: width * (index % 11) + rng.below(3), width }
+    :lopsided => Item { amount: rng.between(-9, 9), width: if rng.below(8) == 0 { 30 } else { 1 } }
+    :huge => Item { amount: (width << 54) + rng.below(3), width: (width << 54) + rng.below(3) }
+  }
+}
+
+data Case { items: List<Item>, min_width: Int }
+
+fn Case.new(shape: Shape, edit rng: random.Rng) -> Case {
+  items = List.filled_by(rng.below(60), index => shape.item(index, edit rng))
+  reach = items.sum(item => item.width) / rng.between(1, 12) + 1
+  Case { items, min_width: rng.between(0, reach) }
+}
+
+test "the best stretch matches a check of every permitted one" (seed: Int) {
+  var rng = random.new(seed)
+  for shape in Shape.all {
+    Case { items, min_width } = Case(shape, edit rng)
+    expect best(items, min_width) == model.best(items, min_width)
+  }
+}
