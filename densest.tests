@@ -39,6 +39,21 @@ test "averages that floats can't tell apart are compared exactly" {
   expect place(best(items_of([(big - 2, big - 1), (big - 1, big)]), 1)) == (1, 2)
 }
 
+test "a stretch may be exactly the maximum width, and no wider" {
+  items = unit_items([0, 9, 0, 9, 1])
+  expect place(best(items, 2, Options { max_width: 3 })) == (1, 4)
+  expect place(best(items, 2, Options { max_width: 2 })) == (3, 5)
+}
+
+test "items are never split to fit the limits" {
+  expect best(items_of([(1, 3), (1, 3)]), 4, Options { max_width: 5 }) is none
+  expect place(best(items_of([(1, 1), (99, 9), (2, 1)]), 1, Options { max_width: 8 })) == (2, 3)
+}
+
+test "a maximum below the minimum permits nothing" {
+  expect best(unit_items([1, 2, 3]), 2, Options { max_width: each(1, 0, Int.min_value()) }) is none
+}
+
 // Each shape stresses something else: ties, long or short hulls, uneven widths, or overflow.
 type Shape = ties | noise | rising | falling | sawtooth | lopsided | huge
 
@@ -55,18 +70,34 @@ fn Shape.item(self, index: Int, edit rng: random.Rng) -> Item {
   }
 }
 
-data Case { items: List<Item>, min_width: Int }
+data Case { items: List<Item>, min_width: Int, options: Options }
 
 fn Case.new(shape: Shape, edit rng: random.Rng) -> Case {
   items = List.filled_by(rng.below(60), index => shape.item(index, edit rng))
   reach = items.sum(item => item.width) / rng.between(1, 12) + 1
-  Case { items, min_width: rng.between(0, reach) }
+  min_width = rng.between(0, reach)
+  var options = Options {}
+  if rng.chance(0.7) { options.max_width = min_width + rng.between(0, reach) }
+  Case { items, min_width, options }
 }
 
 test "the best stretch matches a check of every permitted one" (seed: Int) {
   var rng = random.new(seed)
   for shape in Shape.all {
-    Case { items, min_width } = Case(shape, edit rng)
-    expect best(items, min_width) == model.best(items, min_width)
+    Case { items, min_width, options } = Case(shape, edit rng)
+    expect best(items, min_width, options) == model.best(items, min_width, options)
+  }
+}
+
+test "every small input matches the model, under every pair of limits" {
+  kinds = items_of([(-1, 1), (0, 1), (1, 1), (1, 2), (2, 2)])
+  for code in 0..kinds.size.pow(5) {
+    items = List.filled_by(5, index => kinds[code / kinds.size.pow(index) % kinds.size])
+    for min_width in 1..=10 {
+      for max_width in min_width..=10 {
+        options = Options { max_width }
+        expect best(items, min_width, options) == model.best(items, min_width, options)
+      }
+    }
   }
 }

@@ -4,6 +4,11 @@
 // has to be positive.
 pub data Item { amount: Int, width: Int }
 
+pub data Options {
+  // The most that a stretch's width may be.
+  max_width: Int? = none,
+}
+
 // Each case holds the index of the item at fault.
 pub type Problem = width_not_positive(Int) | total_too_large(Int)
 

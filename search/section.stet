@@ -6,14 +6,51 @@ import ./totals { Totals }
 
 pub type Width = Int where it > 0
 
-// Returns the densest stretch in the section that's wide enough, in linear time.
-pub fn best_in(totals: Totals, section: Span, min_width: Width) -> Stretch? {
-  for end in section.start + 1..=section.end {
-    if totals.width(section.start, end) < min_width { continue }
-    ends = Span { start: end, end: section.end + 1 }
-    seed = totals.stretch(section.start, end)
-    return hull.best_as_starts_join(totals, section.start, ends, min_width, seed)
+// The least and the most that a stretch's width may be.
+pub data Limits { min: Width, max: Int }
+
+// Widths are whole and positive, so a minimum of 1 allows any stretch that isn't empty.
+pub fn Limits.new(min_width: Int, max_width: Int?) -> Limits {
+  Limits { min: max(min_width, 1), max: max_width else Int.max_value() }
+}
+
+// Returns the densest stretch in the section that's within the limits.
+//
+// As the end moves right, starts become usable on the right and too far away on the left, and a
+// hull can't cheaply follow both changes. So the ends are taken in batches that can all use one
+// start, the pivot. To the left of it starts only leave, and to the right they only join. A batch's
+// starts all come after the pivot before, so each start is in at most two batches, and the time is
+// linear.
+pub fn best_in(totals: Totals, section: Span, limits: Limits) -> Stretch? {
+  var best: Stretch? = none
+  var scratch = List<Size>()
+  var first = section.start, end = section.start
+  while end <= section.end {
+    while first < end and totals.width(first, end) > limits.max { first += 1 }
+
+    if totals.width(first, end) < limits.min {
+      end += 1
+      continue
+    }
+
+    // If the first start will never leave, one batch covers the rest of the section.
+    var pivot = first
+    if totals.width(first, section.end) > limits.max {
+      while totals.width(pivot + 1, end) >= limits.min { pivot += 1 }
+    }
+
+    var ends = Span { start: end, end: end + 1 }
+    while ends.end <= section.end and totals.width(pivot, ends.end) <= limits.max { ends.end += 1 }
+
+    var leader = best else totals.stretch(pivot, end)
+    if first < pivot {
+      starts = Span { start: first, end: pivot + 1 }
+      leader = hull.best_as_starts_leave(totals, starts, ends, limits.max, leader, edit scratch)
+    }
+
+    best = hull.best_as_starts_join(totals, pivot, ends, limits.min, leader, edit scratch)
+    end = ends.end
   }
 
-  none
+  best
 }
