@@ -2,10 +2,13 @@
 
 pub module
 
+import ./search/barriers { sections_between }
 import ./search/input
 import ./search/section { Limits }
-import ./search/stretch { Span }
+import ./search/stretch
 import ./search/totals { Totals }
+
+pub type Barrier = input.Barrier
 
 pub type Item = input.Item
 pub type Options = input.Options
@@ -16,6 +19,7 @@ pub type Stretch = stretch.Stretch
 // goes to the earlier start, and then to the earlier end. It takes linear time.
 pub fn best(items: [Item], min_width: Int, options: Options = Options {}) -> Stretch?
     fails Problem {
-  limits = Limits(min_width, options.max_width)
-  section.best_in(Totals.of(items), Span { start: 0, end: items.size }, limits)
+  running = Totals.of(items)
+  sections = sections_between(options.barriers, items.size)
+  section.best_in_any(running, sections, Limits(min_width, options.max_width))
 }

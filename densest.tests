@@ -54,6 +54,36 @@ test "a maximum below the minimum permits nothing" {
   expect best(unit_items([1, 2, 3]), 2, Options { max_width: each(1, 0, Int.min_value()) }) is none
 }
 
+test "a stretch may touch a barrier from either side, but not cross it" {
+  options = Options { barriers: [:before(2)] }
+  expect place(best(unit_items([2, 9, 9, 1]), 2, options)) == (0, 2)
+  expect place(best(unit_items([1, 9, 9, 2]), 2, options)) == (2, 4)
+  expect best(unit_items([1, 9, 9, 2]), 3, options) is none
+}
+
+test "an item that's a barrier is in no stretch" {
+  expect place(best(unit_items([1, 9, 2]), 1, Options { barriers: [:item(1)] })) == (2, 3)
+  expect best(unit_items([9]), 1, Options { barriers: [:item(0)] }) is none
+}
+
+test "barriers may repeat, be out of order, and stand at the ends" {
+  options = Options { barriers: [:before(5), :item(2), :before(2), :item(2), :before(0)] }
+  expect place(best(unit_items([1, 2, 9, 3, 4]), 2, options)) == (3, 5)
+}
+
+test "a barrier outside the items is refused" {
+  barrier = each(Barrier.before(-1), :before(3), :item(-1), :item(2), :item(Int.max_value()))
+  options = Options { barriers: [:before(1), barrier] }
+  expect best(unit_items([1, 2]), 1, options) fails :barrier_out_of_range(named)
+    and named == barrier
+}
+
+test "each problem says what's wrong" {
+  expect Problem.width_not_positive(4).text() == "the width of item 4 isn't positive"
+  expect Problem.total_too_large(4).text() == "a total that ends with item 4 doesn't fit in 64 bits"
+  expect Problem.barrier_out_of_range(:item(4)).text() == "the barrier at 4 is outside the items"
+}
+
 // Each shape stresses something else: ties, long or short hulls, uneven widths, or overflow.
 type Shape = ties | noise | rising | falling | sawtooth | lopsided | huge
 
@@ -78,6 +108,12 @@ fn Case.new(shape: Shape, edit rng: random.Rng) -> Case {
   min_width = rng.between(0, reach)
   var options = Options {}
   if rng.chance(0.7) { options.max_width = min_width + rng.between(0, reach) }
+  for index in 0..items.size {
+    if rng.chance(0.02) { options.barriers.push(:before(index)) }
+    if rng.chance(0.01) { options.barriers.push(:item(index)) }
+  }
+
+  rng.shuffle(edit options.barriers)
   Case { items, min_width, options }
 }
 

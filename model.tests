@@ -11,7 +11,7 @@ pub fn best(items: [Item], min_width: Int, options: Options) -> Stretch? {
       amount += items[end - 1].amount
       width += items[end - 1].width
       if options.max_width is some(max_width) and width > max_width { break }
-      if width < min_width { continue }
+      if width < min_width or crosses_barrier(start, end, options) { continue }
       if found is some(leader) and i128(amount) * leader.width <= i128(leader.amount) * width {
         continue
       }
@@ -21,4 +21,11 @@ pub fn best(items: [Item], min_width: Int, options: Options) -> Stretch? {
   }
 
   found
+}
+
+fn crosses_barrier(start: Int, end: Int, options: Options) -> Bool {
+  options.barriers.any(barrier => match barrier {
+    :before(index) => start < index < end
+    :item(index) => start <= index < end
+  })
 }

@@ -4,19 +4,27 @@
 // has to be positive.
 pub data Item { amount: Int, width: Int }
 
+// `:before(i)` stands between items i - 1 and i, so a stretch may have either but not both.
+// `:item(i)` keeps item i out of every stretch.
+pub type Barrier = before(Int) | item(Int)
+
 pub data Options {
   // The most that a stretch's width may be.
   max_width: Int? = none,
+  // What no stretch may cross, in any order.
+  barriers: List<Barrier> = [],
 }
 
-// Each case holds the index of the item at fault.
-pub type Problem = width_not_positive(Int) | total_too_large(Int)
+// The first two cases hold the index of the item at fault.
+pub type Problem = width_not_positive(Int) | total_too_large(Int) | barrier_out_of_range(Barrier)
 
 pub Problem is Shown {
   fn text(self) -> LogLine {
     match self {
       :width_not_positive(index) => "the width of item {index} isn't positive"
       :total_too_large(index) => "a total that ends with item {index} doesn't fit in 64 bits"
+      :barrier_out_of_range(:before(index) | :item(index)) =>
+        "the barrier at {index} is outside the items"
     }
   }
 }

@@ -1,7 +1,7 @@
 // Finds the best stretch in a section, which is a run of items with no barrier in it.
 
 import ./hull
-import ./stretch { Span, Stretch }
+import ./stretch { Span, Stretch, beats }
 import ./totals { Totals }
 
 pub type Width = Int where it > 0
@@ -50,6 +50,18 @@ pub fn best_in(totals: Totals, section: Span, limits: Limits) -> Stretch? {
 
     best = hull.best_as_starts_join(totals, pivot, ends, limits.min, leader, edit scratch)
     end = ends.end
+  }
+
+  best
+}
+
+// Returns the densest stretch that's inside one of the sections and within the limits.
+pub fn best_in_any(totals: Totals, sections: [Span], limits: Limits) -> Stretch? {
+  var best: Stretch? = none
+  for section in sections {
+    candidate = best_in(totals, section, limits) else continue
+    if best is some(leader) and not beats(candidate, leader) { continue }
+    best = candidate
   }
 
   best
