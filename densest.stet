@@ -10,6 +10,7 @@ import ./search/totals { Totals }
 
 pub type Barrier = input.Barrier
 
+pub type Goal = input.Goal
 pub type Item = input.Item
 pub type Options = input.Options
 pub type Problem = input.Problem
@@ -19,7 +20,7 @@ pub type Stretch = stretch.Stretch
 // goes to the earlier start, and then to the earlier end. It takes linear time.
 pub fn best(items: [Item], min_width: Int, options: Options = Options {}) -> Stretch?
     fails Problem {
-  running = Totals.of(items)
+  running = Totals.of(items, options.goal)
   sections = sections_between(options.barriers, items.size)
-  section.best_in_any(running, sections, Limits(min_width, options.max_width))
+  running.restored(try section.best_in_any(running, sections, Limits(min_width, options.max_width)))
 }

@@ -84,6 +84,18 @@ test "each problem says what's wrong" {
   expect Problem.barrier_out_of_range(:item(4)).text() == "the barrier at 4 is outside the items"
 }
 
+test "the lowest average keeps its amount's own sign" {
+  found = best(items_of([(3, 1), (-8, 2), (1, 1), (-9, 5)]), 3, Options { goal: :lowest })
+  expect found == Stretch { start: 1, end: 3, amount: -7, width: 3 }
+}
+
+test "the largest totals work for either goal" {
+  most = Int.max_value()
+  items = items_of([(most, most / 2), (-most, most / 2), (most, 1)])
+  expect best(items, 2) == Stretch { start: 0, end: 1, amount: most, width: most / 2 }
+  expect best(items, 2, Options { goal: :lowest })?.amount == -most
+}
+
 // Each shape stresses something else: ties, long or short hulls, uneven widths, or overflow.
 type Shape = ties | noise | rising | falling | sawtooth | lopsided | huge
 
@@ -106,7 +118,7 @@ fn Case.new(shape: Shape, edit rng: random.Rng) -> Case {
   items = List.filled_by(rng.below(60), index => shape.item(index, edit rng))
   reach = items.sum(item => item.width) / rng.between(1, 12) + 1
   min_width = rng.between(0, reach)
-  var options = Options {}
+  var options = Options { goal: if rng.chance(0.5) { :highest } else { :lowest } }
   if rng.chance(0.7) { options.max_width = min_width + rng.between(0, reach) }
   for index in 0..items.size {
     if rng.chance(0.02) { options.barriers.push(:before(index)) }

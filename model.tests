@@ -12,15 +12,20 @@ pub fn best(items: [Item], min_width: Int, options: Options) -> Stretch? {
       width += items[end - 1].width
       if options.max_width is some(max_width) and width > max_width { break }
       if width < min_width or crosses_barrier(start, end, options) { continue }
-      if found is some(leader) and i128(amount) * leader.width <= i128(leader.amount) * width {
-        continue
-      }
-
-      found = Stretch { start, end, amount, width }
+      stretch = Stretch { start, end, amount, width }
+      if found is some(leader) and not improves_on(stretch, leader, options) { continue }
+      found = stretch
     }
   }
 
   found
+}
+
+pub fn improves_on(a: Stretch, b: Stretch, options: Options) -> Bool {
+  match options.goal {
+    :highest => i128(a.amount) * b.width > i128(b.amount) * a.width
+    :lowest => i128(a.amount) * b.width < i128(b.amount) * a.width
+  }
 }
 
 fn crosses_barrier(start: Int, end: Int, options: Options) -> Bool {

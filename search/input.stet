@@ -8,7 +8,11 @@ pub data Item { amount: Int, width: Int }
 // `:item(i)` keeps item i out of every stretch.
 pub type Barrier = before(Int) | item(Int)
 
+// Which average is the best.
+pub type Goal = highest | lowest
+
 pub data Options {
+  goal: Goal = :highest,
   // The most that a stretch's width may be.
   max_width: Int? = none,
   // What no stretch may cross, in any order.

@@ -1,7 +1,7 @@
 const most = Int.max_value()
 
 fn totals_of(pairs: [(Int, Int)]) -> Totals {
-  Totals.of(pairs.map(((amount, width)) => Item { amount, width }))
+  Totals.of(pairs.map(((amount, width)) => Item { amount, width }), :highest)
 }
 
 test "a stretch has the totals of its items" {
