@@ -24,3 +24,16 @@ pub fn best(items: [Item], min_width: Int, options: Options = Options {}) -> Str
   sections = sections_between(options.barriers, items.size)
   running.restored(try section.best_in_any(running, sections, Limits(min_width, options.max_width)))
 }
+
+// Returns what `best` would for each of the minimum widths, which may be in any order. It takes at
+// most one search for each.
+pub fn best_for_each(
+  items: [Item],
+  min_widths: [Int],
+  options: Options = Options {},
+) -> List<Stretch?> fails Problem {
+  running = Totals.of(items, options.goal)
+  sections = sections_between(options.barriers, items.size)
+  found = section.best_for_each(running, sections, min_widths, options.max_width)
+  found.map(answer => answer.map(it => running.restored(it)))
+}

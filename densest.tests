@@ -96,6 +96,16 @@ test "the largest totals work for either goal" {
   expect best(items, 2, Options { goal: :lowest })?.amount == -most
 }
 
+test "many minimum widths are answered in the order that they were given" {
+  answers = best_for_each(unit_items([0, 9, 0, 8, 1]), [4, 1, 6, 2, 3, 1])
+  expect answers.map(place) == [(1, 5), (1, 2), none, (1, 4), (1, 4), (1, 2)]
+}
+
+test "bad input is refused even if no widths are asked for" {
+  expect best_for_each(unit_items([1]), []).is_empty()
+  expect best_for_each(items_of([(1, 0)]), []) fails :width_not_positive(0)
+}
+
 // Each shape stresses something else: ties, long or short hulls, uneven widths, or overflow.
 type Shape = ties | noise | rising | falling | sawtooth | lopsided | huge
 
@@ -145,6 +155,24 @@ test "every small input matches the model, under every pair of limits" {
       for max_width in min_width..=10 {
         options = Options { max_width }
         expect best(items, min_width, options) == model.best(items, min_width, options)
+      }
+    }
+  }
+}
+
+test "each of many minimum widths matches the model, and a higher one is never better" (seed: Int) {
+  var rng = random.new(seed)
+  for shape in Shape.all {
+    Case { items, min_width, options } = Case(shape, edit rng)
+    widths = List.filled_by(8, _ => rng.between(-1, 2 * min_width))
+    answers = best_for_each(items, widths, options)
+    expect answers == widths.map(width => model.best(items, width, options))
+
+    for low, loose in answers {
+      for high, strict in answers {
+        if widths[low] <= widths[high] and strict is some(wide) {
+          expect loose is some(narrow) and not model.improves_on(wide, narrow, options)
+        }
       }
     }
   }

@@ -66,3 +66,26 @@ pub fn best_in_any(totals: Totals, sections: [Span], limits: Limits) -> Stretch?
 
   best
 }
+
+// Returns what `best_in_any` would for each of the minimum widths.
+//
+// Raising the minimum only rules stretches out. So the widths are taken in rising order, and an
+// answer is reused until it's too narrow.
+pub fn best_for_each(
+  totals: Totals,
+  sections: [Span],
+  min_widths: [Int],
+  max_width: Int?,
+) -> List<Stretch?> {
+  var answers = Map<Int, Stretch?>()
+  var answer: Stretch? = none
+  for index, min_width in min_widths.sorted() {
+    if index == 0 or (answer is some(stretch) and stretch.width < min_width) {
+      answer = best_in_any(totals, sections, Limits(min_width, max_width))
+    }
+
+    answers[min_width] = answer
+  }
+
+  min_widths.map(min_width => answers[min_width])
+}
