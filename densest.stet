@@ -4,6 +4,7 @@ pub module
 
 import ./search/barriers { sections_between }
 import ./search/input
+import ./search/picks
 import ./search/section { Limits }
 import ./search/stretch
 import ./search/totals { Totals }
@@ -36,4 +37,18 @@ pub fn best_for_each(
   sections = sections_between(options.barriers, items.size)
   found = section.best_for_each(running, sections, min_widths, options.max_width)
   found.map(answer => answer.map(it => running.restored(it)))
+}
+
+// Returns up to `count` stretches. The first is what `best` returns, and each of the others is the
+// best that shares no item with an earlier one. It takes O(n log n) time, whatever the count.
+pub fn top(
+  items: [Item],
+  min_width: Int,
+  count: Int,
+  options: Options = Options {},
+) -> List<Stretch> fails Problem {
+  running = Totals.of(items, options.goal)
+  sections = sections_between(options.barriers, items.size)
+  found = picks.pick(running, sections, Limits(min_width, options.max_width), count)
+  found.map(it => running.restored(it))
 }

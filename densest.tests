@@ -101,9 +101,26 @@ test "many minimum widths are answered in the order that they were given" {
   expect answers.map(place) == [(1, 5), (1, 2), none, (1, 4), (1, 4), (1, 2)]
 }
 
-test "bad input is refused even if no widths are asked for" {
+test "bad input is refused even if nothing is asked for" {
   expect best_for_each(unit_items([1]), []).is_empty()
   expect best_for_each(items_of([(1, 0)]), []) fails :width_not_positive(0)
+  expect top(items_of([(1, 0)]), 1, count: 0) fails :width_not_positive(0)
+}
+
+test "further stretches may touch earlier picks, and stop when no room is left" {
+  items = unit_items([1, 2, 9, 8, 7, 3, 5])
+  expect top(items, 2, count: 9).map(it => place(it)) == [(2, 4), (4, 6), (0, 2)]
+  expect top(items, 2, count: 2).map(it => place(it)) == [(2, 4), (4, 6)]
+  expect top(items, 2, count: each(0, -1)).is_empty()
+  expect top([], 2, count: 1).is_empty()
+}
+
+test "the widest stretch that can be a pick is found wherever it lies" {
+  start = each(0..40)
+  var items = unit_items(List.filled(50, 0))
+  items[start].amount = 9
+  items[start + 6].amount = 9
+  expect top(items, 4, count: 1) == [Stretch { start, end: start + 7, amount: 18, width: 7 }]
 }
 
 // Each shape stresses something else: ties, long or short hulls, uneven widths, or overflow.
@@ -175,5 +192,15 @@ test "each of many minimum widths matches the model, and a higher one is never b
         }
       }
     }
+  }
+}
+
+test "each further stretch is the best that the earlier ones left" (seed: Int) {
+  var rng = random.new(seed)
+  for shape in Shape.all {
+    Case { items, min_width, options } = Case(shape, edit rng)
+    expected = model.all_picks(items, min_width, options)
+    expect top(items, min_width, Int.max_value(), options) == expected
+    expect top(items, min_width, 3, options) == expected.first_items(3)
   }
 }

@@ -21,6 +21,17 @@ pub fn best(items: [Item], min_width: Int, options: Options) -> Stretch? {
   found
 }
 
+// Searches again after each pick, with its items ruled out, until nothing is left.
+pub fn all_picks(items: [Item], min_width: Int, take options: Options) -> List<Stretch> {
+  var picks = List<Stretch>()
+  while best(items, min_width, options) is some(pick) {
+    for index in pick.start..pick.end { options.barriers.push(:item(index)) }
+    picks.push(pick)
+  }
+
+  picks
+}
+
 pub fn improves_on(a: Stretch, b: Stretch, options: Options) -> Bool {
   match options.goal {
     :highest => i128(a.amount) * b.width > i128(b.amount) * a.width

@@ -42,6 +42,8 @@ fn toward(goal: Goal, amount: i128) -> i128 {
   }
 }
 
+pub fn Totals.item_count(self) -> Size { @points.size - 1 }
+
 pub fn Totals.width(self, start: Size, end: Size) -> Int {
   @points[end].width - @points[start].width
 }
