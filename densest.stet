@@ -5,6 +5,7 @@ pub module
 import ./search/barriers { sections_between }
 import ./search/input
 import ./search/picks
+import ./search/samples as sampling
 import ./search/section { Limits }
 import ./search/stretch
 import ./search/totals { Totals }
@@ -15,6 +16,7 @@ pub type Goal = input.Goal
 pub type Item = input.Item
 pub type Options = input.Options
 pub type Problem = input.Problem
+pub type Sample = sampling.Sample
 pub type Stretch = stretch.Stretch
 
 // Returns the permitted stretch with the best average, or none if no stretch is permitted. A tie
@@ -51,4 +53,11 @@ pub fn top(
   sections = sections_between(options.barriers, items.size)
   found = picks.pick(running, sections, Limits(min_width, options.max_width), count)
   found.map(it => running.restored(it))
+}
+
+// Makes item i from the change between samples i and i + 1, so a stretch runs from sample `start`
+// to sample `end`. Positions and levels are multiplied by `scale` and rounded, so a scale of 1000
+// turns meters into millimeters. The rounded positions have to rise.
+pub fn items_between(samples: [Sample], scale: F64) -> List<Item> fails Problem {
+  sampling.items_between(samples, scale)
 }

@@ -82,6 +82,8 @@ test "each problem says what's wrong" {
   expect Problem.width_not_positive(4).text() == "the width of item 4 isn't positive"
   expect Problem.total_too_large(4).text() == "a total that ends with item 4 doesn't fit in 64 bits"
   expect Problem.barrier_out_of_range(:item(4)).text() == "the barrier at 4 is outside the items"
+  expect Problem.sample_out_of_range(4).text()
+    == "sample 4 isn't a number, or is too large for the scale"
 }
 
 test "the lowest average keeps its amount's own sign" {

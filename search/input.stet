@@ -19,8 +19,12 @@ pub data Options {
   barriers: List<Barrier> = [],
 }
 
-// The first two cases hold the index of the item at fault.
-pub type Problem = width_not_positive(Int) | total_too_large(Int) | barrier_out_of_range(Barrier)
+// Each Int is the index of the item or the sample at fault.
+pub type Problem =
+  | width_not_positive(Int)
+  | total_too_large(Int)
+  | barrier_out_of_range(Barrier)
+  | sample_out_of_range(Int)
 
 pub Problem is Shown {
   fn text(self) -> LogLine {
@@ -29,6 +33,7 @@ pub Problem is Shown {
       :total_too_large(index) => "a total that ends with item {index} doesn't fit in 64 bits"
       :barrier_out_of_range(:before(index) | :item(index)) =>
         "the barrier at {index} is outside the items"
+      :sample_out_of_range(index) => "sample {index} isn't a number, or is too large for the scale"
     }
   }
 }

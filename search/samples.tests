@@ -1,0 +1,31 @@
+fn converted(pairs: [(F64, F64)], scale: F64 = 1.0) -> List<Item> {
+  items_between(pairs.map(((position, level)) => Sample { position, level }), scale)
+}
+
+test "each item is the change from one sample to the next" {
+  items = converted([(10.0, 5.0), (12.5, 5.25), (13.0, 4.0)], scale: 100.0)
+  expect items == [Item { amount: 25, width: 250 }, Item { amount: -125, width: 50 }]
+  expect converted([]).is_empty() and converted([(1.0, 1.0)]).is_empty()
+}
+
+test "rises that are each too small to count still add up" {
+  items = converted(List.filled_by(101, index => (F64(index), 0.3 * F64(index))))
+  expect items.sum(item => item.amount) == 30
+}
+
+test "positions have to rise, even after they're rounded" {
+  expect converted([(0.0, 0.0), (1.0, 0.0), (each(0.0, 1.0, 1.4), 0.0)]) fails :width_not_positive(
+    1
+  )
+}
+
+test "a sample that isn't a number, or is too large, is refused" {
+  bad = each(0.0 / 0.0, F64.infinity(), -1e19)
+  expect converted([(bad, 0.0)]) fails :sample_out_of_range(0)
+  expect converted([(0.0, 0.0), (1.0, bad)]) fails :sample_out_of_range(1)
+}
+
+test "a change that's too large is refused" {
+  expect converted([(-9e18, 0.0), (9e18, 0.0)]) fails :total_too_large(0)
+  expect converted([(0.0, 9e18), (1.0, -9e18)]) fails :total_too_large(0)
+}
