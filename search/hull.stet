@@ -7,8 +7,10 @@
 //
 // Each search is lent a list to work in, so that many small searches don't each allocate one.
 
-import ./stretch { Span, Stretch, beats }
-import ./totals { Totals }
+import ./stretch { Span, Stretch, beats, density_of, holds_off }
+import ./totals { Totals, slope_is_between }
+
+part proofs/hull
 
 // Returns the best of `seed` and the stretches that start at `first` or later, end in `ends`, and
 // are at least `min_width` wide. The stretch from `first` to each end has to be that wide.
@@ -20,22 +22,64 @@ pub fn best_as_starts_join(
   seed: Stretch,
   edit hull: List<Size>,
 ) -> Stretch {
+  proved require first < ends.start < ends.end <= totals.item_count() + 1
+  proved require totals.has(seed) and 0 < min_width <= totals.run(first, ends.start)
+  claim totals.has(result) and holds_off(result, density_of(seed), seed.start, seed.end)
+  claim result == seed
+    or (first <= result.start and result.end < ends.end and result.width >= min_width)
+  claim every end in ends.start..ends.end {
+    every start in first..end {
+      if totals.run(start, end) >= min_width {
+        holds_off(result, totals.slope(start, end), start, end)
+      }
+    }
+  }
+
   hull.clear()
   hull.push(first)
   var best = seed
   var front: Size = 0, next: Size = first + 1
   for end in ends.start..ends.end {
+    invariant is_hull(totals, hull, front, next) and first <= hull[front] < next <= end
+    invariant if end < ends.end { totals.run(next - 1, end) >= min_width }
+    invariant has_passed(totals, first, hull[front], density_of(best))
+    invariant totals.has(best) and holds_off(best, density_of(seed), seed.start, seed.end)
+    invariant best == seed
+      or (first <= best.start and best.end < ends.end and best.width >= min_width)
+    invariant every done in ends.start..end {
+      every start in first..done {
+        if totals.run(start, done) >= min_width {
+          holds_off(best, totals.slope(start, done), start, done)
+        }
+      }
+    }
+
+    spec corner = hull[front]
     while totals.width(next, end) >= min_width {
+      invariant is_hull(totals, hull, front, next) and hull[front] == corner
+      invariant corner < next <= end and totals.run(next - 1, end) >= min_width
+
       extend_hull(totals, edit hull, front, next)
       next += 1
     }
 
     while front + 1 < hull.size and totals.bends_up(hull[front], hull[front + 1], end) {
+      invariant front < hull.size and first <= hull[front] < next
+      invariant has_passed(
+        totals,
+        first,
+        hull[front],
+        max(density_of(best), totals.slope(hull[front], end)),
+      )
+
+      proof step_is_safe(totals, first, hull[front], hull[front + 1], next, end, density_of(best))
       front += 1
     }
 
     candidate = totals.stretch(hull[front], end)
     if beats(candidate, best) { best = candidate }
+    proof slope_is_between(totals, hull[front], hull.get(front + 1) else 0, end)
+    proof stop_is_best(totals, first, hull[front], next, end, best)
   }
 
   best
@@ -43,11 +87,20 @@ pub fn best_as_starts_join(
 
 // Adds a point to the right of the lower hull `hull[front..]`.
 fn extend_hull(totals: Totals, edit hull: List<Size>, front: Size, point: Size) {
+  proved require is_hull(totals, hull, front, point) and point <= totals.item_count()
+  claim is_hull(totals, hull, front, point + 1) and hull[front] == (old hull)[front]
+
   while hull.size - front >= 2
       and not totals.bends_up(hull[hull.size - 2], hull[hull.size - 1], point) {
+    invariant front < hull.size and hull[front] == (old hull)[front]
+    invariant has_edges(totals, hull, front, point)
+    invariant is_edge(totals, hull[hull.size - 1], point, point + 1)
+
+    proof edges_merge(totals, hull[hull.size - 2], hull[hull.size - 1], point)
     _ = hull.pop()
   }
 
+  proof edges_survive(totals, hull, front, point)
   hull.push(point)
 }
 
@@ -61,17 +114,63 @@ pub fn best_as_starts_leave(
   seed: Stretch,
   edit links: List<Size>,
 ) -> Stretch {
+  proved require starts.start < starts.end <= ends.start < ends.end <= totals.item_count() + 1
+  proved require totals.has(seed) and totals.run(starts.end - 1, ends.end - 1) <= max_width
+  claim totals.has(result) and holds_off(result, density_of(seed), seed.start, seed.end)
+  claim result == seed
+    or (starts.start <= result.start < starts.end
+      and ends.start <= result.end < ends.end
+      and result.width <= max_width)
+  claim every end in ends.start..ends.end {
+    every other in starts.start..starts.end {
+      if totals.run(other, end) <= max_width {
+        holds_off(result, totals.slope(other, end), other, end)
+      }
+    }
+  }
+
   link_hulls(totals, starts, edit links)
   var best = seed, start = starts.start
+  spec var first = starts.start  // The starts before this one are too far away.
   for end in ends.start..ends.end {
-    while totals.width(start, end) > max_width { start += 1 }
+    invariant starts.start <= first <= start < starts.end
+    invariant if end < ends.end and first > starts.start { totals.run(first - 1, end) > max_width }
+    invariant has_passed(totals, first, start, density_of(best))
+    invariant totals.has(best) and holds_off(best, density_of(seed), seed.start, seed.end)
+    invariant best == seed
+      or (starts.start <= best.start < starts.end
+        and ends.start <= best.end < ends.end
+        and best.width <= max_width)
+    invariant every done in ends.start..end {
+      every other in starts.start..starts.end {
+        if totals.run(other, done) <= max_width {
+          holds_off(best, totals.slope(other, done), other, done)
+        }
+      }
+    }
+
+    while totals.width(start, end) > max_width {
+      invariant starts.start <= first <= start < starts.end
+      invariant if first > starts.start { totals.run(first - 1, end) > max_width }
+      invariant has_passed(totals, first, start, density_of(best))
+
+      start += 1
+      spec first = start
+    }
 
     while start + 1 < starts.end and totals.bends_up(start, links[start - starts.start], end) {
+      invariant first <= start < starts.end
+      invariant has_passed(totals, first, start, max(density_of(best), totals.slope(start, end)))
+
+      spec next = links[start - starts.start]
+      proof step_is_safe(totals, first, start, next, starts.end, end, density_of(best))
       start = links[start - starts.start]
     }
 
     candidate = totals.stretch(start, end)
     if beats(candidate, best) { best = candidate }
+    proof slope_is_between(totals, start, links.get(start - starts.start) else 0, end)
+    proof stop_is_best(totals, first, start, starts.end, end, best)
   }
 
   best
@@ -80,14 +179,30 @@ pub fn best_as_starts_leave(
 // Dropping a hull's first point uncovers others, so this finds the hull of every tail of `points`.
 // Each point but the last gets a link to the next corner of the hull that begins with it.
 fn link_hulls(totals: Totals, points: Span, edit links: List<Size>) {
+  proved require points.start < points.end <= totals.item_count()
+  claim links.size == points.end - 1 - points.start
+  claim every at in 0..links.size { is_edge(totals, points.start + at, links[at], points.end) }
+
   first = points.start
   last = points.end - 1
   links.clear()
   links.grow_to(last - first, 0)
   for point in reverse first..last {
+    invariant links.size == last - first
+    invariant every at in point - first..links.size {
+      is_edge(totals, first + at, links[at], points.end)
+    }
+
     var corner: Size = point + 1
     while corner < last and not totals.bends_up(point, corner, links[corner - first]) {
+      invariant corner <= last and is_edge(totals, point, corner, corner + 1)
+
+      proof edges_merge(totals, point, corner, links[corner - first])
       corner = links[corner - first]
+    }
+
+    prove if corner < last { is_edge(totals, point, corner, points.end) } by {
+      edge_extends(totals, point, corner, links[corner - first], points.end)
     }
 
     links[point - first] = corner

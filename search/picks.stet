@@ -6,8 +6,8 @@
 // each section is covered with short windows that overlap, and a pick only disturbs the few that it
 // touches.
 
-import ./section { Limits, Width, best_in }
-import ./stretch { Span, Stretch, beats }
+import ./section { Limits, Width, best_in, fits, fits_any }
+import ./stretch { Span, Stretch, are_apart, beats }
 import ./totals { Totals }
 
 // A step is the fewest items that are wide enough. A stretch that starts within one step can be cut
@@ -22,9 +22,21 @@ type Candidate { window: Span, stretch: Stretch }
 
 // Returns up to `count` stretches, best first.
 pub fn pick(totals: Totals, sections: [Span], limits: Limits, count: Int) -> List<Stretch> {
+  proved require every section in sections { section.end <= totals.item_count() }
+  claim result.size <= max(count, 0)
+  claim every found in result {
+    totals.has(found) and fits_any(totals, sections, limits, found.start, found.end)
+  }
+
+  claim are_apart(result)
+
   var queue = Heap<Candidate>()
   for section in sections {
+    invariant every queued in queue.items() { is_sound(queued, totals, sections, limits) }
+
     for window in windows_over(totals, section, limits.min) {
+      invariant every queued in queue.items() { is_sound(queued, totals, sections, limits) }
+
       enqueue(edit queue, totals, window, limits)
     }
   }
@@ -32,29 +44,66 @@ pub fn pick(totals: Totals, sections: [Span], limits: Limits, count: Int) -> Lis
   // Picks only make a window's best worse, so a candidate that's out of date can wait for its turn.
   var picks = List<Stretch>(), is_taken = List.filled(totals.item_count(), false)
   while picks.size < count {
+    invariant every queued in queue.items() { is_sound(queued, totals, sections, limits) }
+    invariant is_taken.size == totals.item_count() and picks.size <= max(count, 0)
+    invariant every found in picks {
+      totals.has(found) and fits_any(totals, sections, limits, found.start, found.end)
+    }
+
+    invariant every found in picks {
+      every at in found.start..found.end { is_taken[at] }
+    }
+
+    invariant are_apart(picks)
+
     Candidate { window, stretch } = queue.pop(goes_before) else break
     if not is_taken[stretch.start..stretch.end].has(true) {
       is_taken[stretch.start..stretch.end].fill(true)
       picks.push(stretch)
     }
 
-    for part in free_parts(window, is_taken) { enqueue(edit queue, totals, part, limits) }
+    for part in free_parts(window, is_taken) {
+      invariant every queued in queue.items() { is_sound(queued, totals, sections, limits) }
+
+      enqueue(edit queue, totals, part, limits)
+    }
   }
 
   picks
 }
 
+spec fn is_sound(candidate: Candidate, totals: Totals, sections: [Span], limits: Limits) -> Bool {
+  Candidate { window, stretch } = candidate
+  totals.has(stretch)
+    and fits(totals, window, limits, stretch.start, stretch.end)
+    and any section in sections { is_inside(window, section) }
+}
+
+spec fn is_inside(inner: Span, outer: Span) -> Bool {
+  outer.start <= inner.start and inner.end <= outer.end
+}
+
 fn goes_before(a: Candidate, b: Candidate) -> Bool { beats(a.stretch, b.stretch) }
 
 fn enqueue(edit queue: Heap<Candidate>, totals: Totals, window: Span, limits: Limits) {
+  proved require window.end <= totals.item_count()
+
   stretch = best_in(totals, window, limits) else return
   queue.push(Candidate { window, stretch }, goes_before)
 }
 
 // Covers a section with windows, so that any stretch that could ever be picked is inside one.
 fn windows_over(totals: Totals, section: Span, min_width: Width) -> List<Span> {
+  proved require section.end <= totals.item_count()
+  claim every window in result { is_inside(window, section) }
+
   var step_starts: List<Size> = [section.start]
   for at in section.start..section.end {
+    invariant step_starts.size > 0
+    invariant every step, start in step_starts {
+      section.start <= start and (step == 0 or start <= section.end)
+    }
+
     if totals.width(step_starts[step_starts.size - 1], at) >= min_width { step_starts.push(at) }
   }
 
@@ -69,6 +118,9 @@ fn windows_over(totals: Totals, section: Span, min_width: Width) -> List<Span> {
 
 // Returns the longest runs in a window that have no item taken.
 fn free_parts(window: Span, is_taken: [Bool]) -> List<Span> {
+  proved require window.end <= is_taken.size
+  claim every part in result { is_inside(part, window) }
+
   var parts = List<Span>(), start = window.start
   for at in window.start..window.end {
     if not is_taken[at] { continue }

@@ -1,5 +1,7 @@
 // A run of consecutive items, and the order in which such runs rank.
 
+import ./proofs/density { density, density_keeps_order }
+
 // The indexes `start..end`, which leaves out `end`.
 pub data Span { start: Size, end: Size }
 
@@ -11,11 +13,35 @@ pub fn Stretch.average(self) -> F64 { F64(@amount) / F64(@width) }
 
 // Whether this stretch has the higher average, compared exactly.
 pub fn Stretch.is_denser_than(self, other: Stretch) -> Bool {
+  claim if @width > 0 and other.width > 0 { result == (density_of(self) > density_of(other)) } by {
+    density_keeps_order(other.amount, other.width, @amount, @width)
+  }
+
   i128(@amount) * other.width > i128(other.amount) * @width
 }
 
 // The higher average wins, then the earlier start, and then the earlier end.
 pub fn beats(a: Stretch, b: Stretch) -> Bool {
+  claim if a.width > 0 and b.width > 0 { result == not holds_off(b, density_of(a), a.start, a.end) }
+
   if b.is_denser_than(a) { return false }
   a.is_denser_than(b) or a.start < b.start or (a.start == b.start and a.end < b.end)
+}
+
+pub spec fn density_of(stretch: Stretch) -> Int { density(stretch.amount, stretch.width) }
+
+// Whether `leader` isn't beaten by the stretch `start..end`, whose density is `rival`.
+pub spec fn holds_off(leader: Stretch, rival: Int, start: Int, end: Int) -> Bool {
+  is_first = leader.start < start or (leader.start == start and leader.end <= end)
+  rival < density_of(leader) or (rival == density_of(leader) and is_first)
+}
+
+// Whether no two of these share an item.
+pub spec fn are_apart(stretches: [Stretch]) -> Bool {
+  every later in 0..stretches.size {
+    every earlier in 0..later {
+      stretches[earlier].end <= stretches[later].start
+        or stretches[later].end <= stretches[earlier].start
+    }
+  }
 }

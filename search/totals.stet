@@ -3,13 +3,23 @@
 // The searches only look for the highest average. To find the lowest, the amounts are negated here.
 
 import ./input { Goal, Item, Problem }
-import ./stretch { Stretch }
+import ./proofs/density { density, is_between, joined_is_between }
+import ./stretch { Stretch, density_of }
 
 // The totals of all the items before some index. If these are drawn with the width across and the
 // amount up, a stretch's average is the slope from the point at its start to the point at its end.
 type Point { amount: Int, width: Int }
 
 pub type Totals { points: List<Point>, goal: Goal }
+  claim @points.size > 0
+  claim every end in 0..@points.size {
+    every start in 0..end { is_measurable(@points[start], @points[end]) }
+  }
+
+spec fn is_measurable(from: Point, to: Point) -> Bool {
+  0 < to.width - from.width <= Int.max_value()
+    and -Int.max_value() <= to.amount - from.amount <= Int.max_value()
+}
 
 // Fails unless every width is positive, and every stretch's totals fit in an Int.
 pub fn Totals.of(items: [Item], goal: Goal) -> Totals fails Problem {
@@ -17,6 +27,12 @@ pub fn Totals.of(items: [Item], goal: Goal) -> Totals fails Problem {
   points.reserve(items.size)
   var lowest = 0, highest = 0
   for index, item in items {
+    invariant points.size == index + 1 and lowest <= 0 <= highest
+    invariant every point in points { point.width >= 0 and lowest <= point.amount <= highest }
+    invariant every end in 0..points.size {
+      every start in 0..end { is_measurable(points[start], points[end]) }
+    }
+
     if item.width <= 0 { fail :width_not_positive(index) }
     amount = points[index].amount + toward(goal, item.amount)
     width = i128(points[index].width) + item.width
@@ -49,16 +65,67 @@ pub fn Totals.width(self, start: Size, end: Size) -> Int {
 }
 
 pub fn Totals.stretch(self, start: Size, end: Size) -> Stretch {
+  claim result.start == start and result.end == end
+  claim if start < end { @has(result) }
+
   amount = @points[end].amount - @points[start].amount
   Stretch { start, end, amount, width: @width(start, end) }
 }
 
 // Whether the items `middle..end` are denser than the items `start..middle`.
 pub fn Totals.bends_up(self, start: Size, middle: Size, end: Size) -> Bool {
+  claim if start < middle < end { result == (@slope(start, middle) < @slope(middle, end)) }
+
   @stretch(middle, end).is_denser_than(@stretch(start, middle))
 }
 
 // Gives a stretch's amount the sign that it has in the caller's items.
 pub fn Totals.restored(self, stretch: Stretch) -> Stretch {
   Stretch { ..stretch, amount: Int(toward(@goal, stretch.amount)) }
+}
+
+// The width of the items `start..end`.
+pub spec fn Totals.run(self, start: Int, end: Int) -> Int {
+  if 0 <= start < @points.size and 0 <= end < @points.size {
+    @points[end].width - @points[start].width
+  } else {
+    0
+  }
+}
+
+// Their amount.
+pub spec fn Totals.rise(self, start: Int, end: Int) -> Int {
+  if 0 <= start < @points.size and 0 <= end < @points.size {
+    @points[end].amount - @points[start].amount
+  } else {
+    0
+  }
+}
+
+// Their density.
+pub spec fn Totals.slope(self, start: Int, end: Int) -> Int {
+  opaque
+
+  density(@rise(start, end), @run(start, end))
+}
+
+// Whether this is a stretch of these items, with the right totals.
+pub spec fn Totals.has(self, stretch: Stretch) -> Bool {
+  stretch.start < stretch.end < @points.size
+    and stretch.amount == @rise(stretch.start, stretch.end)
+    and stretch.width == @run(stretch.start, stretch.end)
+    and density_of(stretch) == @slope(stretch.start, stretch.end)
+}
+
+pub proof fn slope_is_between(totals: Totals, start: Int, middle: Int, end: Int) {
+  claim if 0 <= start < middle < end <= totals.item_count() {
+    is_between(totals.slope(start, middle), totals.slope(start, end), totals.slope(middle, end))
+  } by {
+    joined_is_between(
+      totals.rise(start, middle),
+      totals.run(start, middle),
+      totals.rise(middle, end),
+      totals.run(middle, end),
+    )
+  }
 }
