@@ -2,9 +2,11 @@
 
 pub module
 
+import ./rules { is_best, is_valid_input }
 import ./search/barriers { sections_between }
 import ./search/input
 import ./search/picks
+import ./search/proofs/answers { answer_is_best }
 import ./search/samples as sampling
 import ./search/section { Limits }
 import ./search/stretch
@@ -23,9 +25,16 @@ pub type Stretch = stretch.Stretch
 // goes to the earlier start, and then to the earlier end. It takes linear time.
 pub fn best(items: [Item], min_width: Int, options: Options = Options {}) -> Stretch?
     fails Problem {
+  claim succeeds == is_valid_input(items, options)
+  claim if succeeds { is_best(items, min_width, options, result) }
+
   running = Totals.of(items, options.goal)
   sections = sections_between(options.barriers, items.size)
-  running.restored(try section.best_in_any(running, sections, Limits(min_width, options.max_width)))
+  limits = Limits(min_width, options.max_width)
+  found = section.best_in_any(running, sections, limits)
+  answer = found.map(it => running.restored(it))
+  proof answer_is_best(running, sections, items, min_width, options, limits, found, answer)
+  answer
 }
 
 // Returns what `best` would for each of the minimum widths, which may be in any order. It takes at
@@ -35,10 +44,22 @@ pub fn best_for_each(
   min_widths: [Int],
   options: Options = Options {},
 ) -> List<Stretch?> fails Problem {
+  claim succeeds == is_valid_input(items, options)
+  claim if succeeds {
+    result.size == min_widths.size
+      and every at, min_width in min_widths { is_best(items, min_width, options, result[at]) }
+  }
+
   running = Totals.of(items, options.goal)
   sections = sections_between(options.barriers, items.size)
   found = section.best_for_each(running, sections, min_widths, options.max_width)
-  found.map(answer => answer.map(it => running.restored(it)))
+  answers = found.map(answer => answer.map(it => running.restored(it)))
+  prove every at, min_width in min_widths { is_best(items, min_width, options, answers[at]) } by {
+    limits = Limits(min_width, options.max_width)
+    answer_is_best(running, sections, items, min_width, options, limits, found[at], answers[at])
+  }
+
+  answers
 }
 
 // Returns up to `count` stretches. The first is what `best` returns, and each of the others is the

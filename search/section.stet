@@ -14,6 +14,10 @@ pub fn Limits.new(min_width: Int, max_width: Int?) -> Limits {
   Limits { min: max(min_width, 1), max: max_width else Int.max_value() }
 }
 
+pub spec fn Limits.are_from(self, min_width: Int, max_width: Int?) -> Bool {
+  @min == max(min_width, 1) and @max == (max_width else Int.max_value())
+}
+
 // Returns the densest stretch in the section that's within the limits.
 //
 // As the end moves right, starts become usable on the right and too far away on the left, and a

@@ -45,3 +45,11 @@ pub spec fn are_apart(stretches: [Stretch]) -> Bool {
     }
   }
 }
+
+// Whether the span shares an item with `start..end`, or is empty and strictly inside it.
+pub spec fn Span.cuts(self, start: Int, end: Int) -> Bool { start < @end and @start < end }
+
+// Whether `start..end` is inside one of the spans.
+pub spec fn is_covered(spans: [Span], start: Int, end: Int) -> Bool {
+  any span in spans { span.start <= start and end <= span.end }
+}

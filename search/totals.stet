@@ -2,6 +2,7 @@
 //
 // The searches only look for the highest average. To find the lowest, the amounts are negated here.
 
+import /rules { amount_of, are_valid, totals_fit, width_of }
 import ./input { Goal, Item, Problem }
 import ./proofs/density { density, is_between, joined_is_between }
 import ./stretch { Stretch, density_of }
@@ -23,29 +24,53 @@ spec fn is_measurable(from: Point, to: Point) -> Bool {
 
 // Fails unless every width is positive, and every stretch's totals fit in an Int.
 pub fn Totals.of(items: [Item], goal: Goal) -> Totals fails Problem {
+  claim succeeds == are_valid(items)
+  claim if succeeds { result.is_of(items, goal) }
+
   var points: List<Point> = [Point { amount: 0, width: 0 }]
   points.reserve(items.size)
   var lowest = 0, highest = 0
+  spec var lowest_at = 0
+  spec var highest_at = 0
   for index, item in items {
     invariant points.size == index + 1 and lowest <= 0 <= highest
     invariant every point in points { point.width >= 0 and lowest <= point.amount <= highest }
+    invariant every at in 0..=index { is_point_of(points[at], items, goal, at) }
+    invariant every at in 0..index { items[at].width > 0 }
+    invariant 0 <= lowest_at <= index and points[lowest_at].amount == lowest
+    invariant 0 <= highest_at <= index and points[highest_at].amount == highest
     invariant every end in 0..points.size {
       every start in 0..end { is_measurable(points[start], points[end]) }
     }
 
+    proof totals_subtract(items, index, index + 1)
     if item.width <= 0 { fail :width_not_positive(index) }
     amount = points[index].amount + toward(goal, item.amount)
     width = i128(points[index].width) + item.width
 
     // Of the stretches that end here, those from the lowest and highest points go furthest from 0.
     if max(width, max(amount - lowest, highest - amount)) > Int.max_value() {
+      proof totals_subtract(items, lowest_at, index + 1)
+      proof totals_subtract(items, highest_at, index + 1)
+      prove not (totals_fit(items, 0, index + 1)
+        and totals_fit(items, lowest_at, index + 1)
+        and totals_fit(items, highest_at, index + 1))
       fail :total_too_large(index)
     }
 
     point = Point { amount: Int(amount), width: Int(width) }
+    spec lowest_at = if point.amount < lowest { index + 1 } else { lowest_at }
+    spec highest_at = if point.amount > highest { index + 1 } else { highest_at }
     lowest = min(lowest, point.amount)
     highest = max(highest, point.amount)
     points.push(point)
+  }
+
+  prove every end in 0..=items.size {
+    every start in 0..end { totals_fit(items, start, end) }
+  } by {
+    totals_subtract(items, start, end)
+    prove is_measurable(points[start], points[end])
   }
 
   Totals { points, goal }
@@ -81,6 +106,8 @@ pub fn Totals.bends_up(self, start: Size, middle: Size, end: Size) -> Bool {
 
 // Gives a stretch's amount the sign that it has in the caller's items.
 pub fn Totals.restored(self, stretch: Stretch) -> Stretch {
+  claim @restores(stretch, result)
+
   Stretch { ..stretch, amount: Int(toward(@goal, stretch.amount)) }
 }
 
@@ -128,4 +155,40 @@ pub proof fn slope_is_between(totals: Totals, start: Int, middle: Int, end: Int)
       totals.run(middle, end),
     )
   }
+}
+
+spec fn signed(goal: Goal, amount: Int) -> Int {
+  if goal == :highest { amount } else { -amount }
+}
+
+spec fn is_point_of(point: Point, items: [Item], goal: Goal, at: Int) -> Bool {
+  point.amount == signed(goal, amount_of(items, 0, at)) and point.width == width_of(items, 0, at)
+}
+
+pub spec fn Totals.is_of(self, items: [Item], goal: Goal) -> Bool {
+  @goal == goal
+    and @points.size == items.size + 1
+    and every at, point in @points { is_point_of(point, items, goal, at) }
+}
+
+pub spec fn Totals.restores(self, found: Stretch, answer: Stretch) -> Bool {
+  answer.start == found.start
+    and answer.end == found.end
+    and answer.width == found.width
+    and answer.amount == signed(@goal, found.amount)
+}
+
+proof fn totals_subtract(items: [Item], start: Int, end: Int) {
+  require 0 <= start <= end <= items.size
+  claim amount_of(items, start, end) == amount_of(items, 0, end) - amount_of(items, 0, start)
+  claim width_of(items, start, end) == width_of(items, 0, end) - width_of(items, 0, start)
+}
+
+pub proof fn matches_items(totals: Totals, items: [Item], goal: Goal, start: Int, end: Int) {
+  require totals.is_of(items, goal), 0 <= start < end <= items.size
+  claim totals.rise(start, end) == signed(goal, amount_of(items, start, end))
+  claim totals.run(start, end) == width_of(items, start, end)
+  claim 0 < totals.run(start, end) <= Int.max_value()
+
+  totals_subtract(items, start, end)
 }

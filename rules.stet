@@ -1,0 +1,97 @@
+// What the package promises, in terms of the caller's own items. Its claims are written with these
+// definitions, which use none of the search's code.
+
+import ./search/input { Barrier, Goal, Item, Options }
+import ./search/stretch { Stretch }
+
+pub spec fn amount_of(items: [Item], start: Int, end: Int) -> Int {
+  if 0 <= start <= end <= items.size { items[start..end].sum(item => item.amount) } else { 0 }
+}
+
+pub spec fn width_of(items: [Item], start: Int, end: Int) -> Int {
+  if 0 <= start <= end <= items.size { items[start..end].sum(item => item.width) } else { 0 }
+}
+
+// Every width is positive, and every stretch's totals fit in an Int.
+pub spec fn are_valid(items: [Item]) -> Bool {
+  (every item in items { item.width > 0 }) and every end in 0..=items.size {
+    every start in 0..end { totals_fit(items, start, end) }
+  }
+}
+
+pub spec fn totals_fit(items: [Item], start: Int, end: Int) -> Bool {
+  most = Int.max_value()
+  width_of(items, start, end) <= most and -most <= amount_of(items, start, end) <= most
+}
+
+pub spec fn is_in_range(barrier: Barrier, item_count: Int) -> Bool {
+  match barrier {
+    :before(index) => 0 <= index <= item_count
+    :item(index) => 0 <= index < item_count
+  }
+}
+
+pub spec fn is_valid_input(items: [Item], options: Options) -> Bool {
+  are_valid(items) and every barrier in options.barriers { is_in_range(barrier, items.size) }
+}
+
+pub spec fn crosses(barrier: Barrier, start: Int, end: Int) -> Bool {
+  match barrier {
+    :before(index) => start < index < end
+    :item(index) => start <= index < end
+  }
+}
+
+pub spec fn crosses_none(barriers: [Barrier], start: Int, end: Int) -> Bool {
+  every barrier in barriers { not crosses(barrier, start, end) }
+}
+
+// The items `start..end` aren't empty, are within the width limits, and cross no barrier.
+pub spec fn is_permitted(
+  items: [Item],
+  min_width: Int,
+  options: Options,
+  start: Int,
+  end: Int,
+) -> Bool {
+  width = width_of(items, start, end)
+  is_too_wide = options.max_width is some(max_width) and width > max_width
+  0 <= start < end <= items.size
+    and width >= min_width
+    and not is_too_wide
+    and crosses_none(options.barriers, start, end)
+}
+
+// The stretch is permitted, and has its items' true totals.
+pub spec fn is_sound(items: [Item], min_width: Int, options: Options, stretch: Stretch) -> Bool {
+  is_permitted(items, min_width, options, stretch.start, stretch.end)
+    and stretch.amount == amount_of(items, stretch.start, stretch.end)
+    and stretch.width == width_of(items, stretch.start, stretch.end)
+}
+
+// Positive if the stretch's average is better than amount / width, and 0 if they're equal.
+pub spec fn lead(goal: Goal, stretch: Stretch, amount: Int, width: Int) -> Int {
+  match goal {
+    :highest => stretch.amount * width - amount * stretch.width
+    :lowest => amount * stretch.width - stretch.amount * width
+  }
+}
+
+// The stretch has a better average than the items `start..end`, or ties and doesn't come later.
+pub spec fn is_as_good(items: [Item], goal: Goal, stretch: Stretch, start: Int, end: Int) -> Bool {
+  margin = lead(goal, stretch, amount_of(items, start, end), width_of(items, start, end))
+  is_first = stretch.start < start or (stretch.start == start and stretch.end <= end)
+  margin > 0 or (margin == 0 and is_first)
+}
+
+// The answer is the one that a check of every permitted stretch would give.
+pub spec fn is_best(items: [Item], min_width: Int, options: Options, answer: Stretch?) -> Bool {
+  if answer is some(found) and not is_sound(items, min_width, options, found) { return false }
+  every end in 0..=items.size {
+    every start in 0..end {
+      if is_permitted(items, min_width, options, start, end) {
+        answer is some(found) and is_as_good(items, options.goal, found, start, end)
+      }
+    }
+  }
+}
