@@ -2,11 +2,11 @@
 
 pub module
 
-import ./rules { is_best, is_valid_input }
+import ./rules { is_best, is_best_left, is_valid_input }
 import ./search/barriers { sections_between }
 import ./search/input
 import ./search/picks
-import ./search/proofs/answers { answer_is_best }
+import ./search/proofs/answers { answer_is_best, answer_is_best_left }
 import ./search/samples as sampling
 import ./search/section { Limits }
 import ./search/stretch
@@ -70,10 +70,46 @@ pub fn top(
   count: Int,
   options: Options = Options {},
 ) -> List<Stretch> fails Problem {
+  claim succeeds == is_valid_input(items, options)
+  claim if succeeds {
+    every at, pick in result { is_best_left(items, min_width, options, result[..at], pick) }
+  }
+
+  // It only stops short if nothing is left.
+  claim if succeeds { result.size <= max(count, 0) }
+  claim if succeeds and result.size < count {
+    is_best_left(items, min_width, options, result, none)
+  }
+
   running = Totals.of(items, options.goal)
   sections = sections_between(options.barriers, items.size)
-  found = picks.pick(running, sections, Limits(min_width, options.max_width), count)
-  found.map(it => running.restored(it))
+  limits = Limits(min_width, options.max_width)
+  found = picks.pick(running, sections, limits, count)
+  answers = found.map(it => running.restored(it))
+  prove every at, pick in answers {
+    is_best_left(items, min_width, options, answers[..at], pick)
+  } by {
+    answer_is_best_left(
+      running,
+      sections,
+      items,
+      min_width,
+      options,
+      limits,
+      found[..at],
+      answers[..at],
+      found[at],
+      pick,
+    )
+  }
+
+  prove if answers.size < count { is_best_left(items, min_width, options, answers, none) } by {
+    answer_is_best_left(
+      running, sections, items, min_width, options, limits, found, answers, none, none,
+    )
+  }
+
+  answers
 }
 
 // Makes item i from the change between samples i and i + 1, so a stretch runs from sample `start`

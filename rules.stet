@@ -95,3 +95,31 @@ pub spec fn is_best(items: [Item], min_width: Int, options: Options, answer: Str
     }
   }
 }
+
+// The items `start..end` include none that's in a pick.
+pub spec fn misses_all(picks: [Stretch], start: Int, end: Int) -> Bool {
+  every pick in picks { pick.end <= start or end <= pick.start }
+}
+
+// The answer is the best of the permitted stretches that share no item with a pick.
+pub spec fn is_best_left(
+  items: [Item],
+  min_width: Int,
+  options: Options,
+  picks: [Stretch],
+  answer: Stretch?,
+) -> Bool {
+  if answer is some(found)
+      and not (is_sound(items, min_width, options, found)
+        and misses_all(picks, found.start, found.end)) {
+    return false
+  }
+
+  every end in 0..=items.size {
+    every start in 0..end {
+      if is_permitted(items, min_width, options, start, end) and misses_all(picks, start, end) {
+        answer is some(found) and is_as_good(items, options.goal, found, start, end)
+      }
+    }
+  }
+}

@@ -6,9 +6,12 @@
 // each section is covered with short windows that overlap, and a pick only disturbs the few that it
 // touches.
 
-import ./section { Limits, Width, best_in, fits, fits_any }
-import ./stretch { Span, Stretch, are_apart, beats }
-import ./totals { Totals }
+import /rules { misses_all }
+import ./section { Limits, Width, best_in, fits, fits_any, is_best_in }
+import ./stretch { Span, Stretch, beats, density_of, holds_off, is_covered }
+import ./totals { Totals, slope_is_between }
+
+part proofs/picks
 
 // A step is the fewest items that are wide enough. A stretch that starts within one step can be cut
 // by the end of the next, and after one more it would have two parts that are wide enough.
@@ -18,111 +21,185 @@ const overlap_steps = 2
 const stride_steps = 4
 
 // A window's best stretch. Later picks may have taken some of its items.
-type Candidate { window: Span, stretch: Stretch }
+type Candidate { window: Span, stretch: Stretch } where stretch.width > 0
 
 // Returns up to `count` stretches, best first.
 pub fn pick(totals: Totals, sections: [Span], limits: Limits, count: Int) -> List<Stretch> {
   proved require every section in sections { section.end <= totals.item_count() }
   claim result.size <= max(count, 0)
-  claim every found in result {
-    totals.has(found) and fits_any(totals, sections, limits, found.start, found.end)
-  }
-
-  claim are_apart(result)
+  claim every at, found in result { is_next(totals, sections, limits, result[..at], found) }
+  claim result.size >= count or is_next(totals, sections, limits, result, none)
 
   var queue = Heap<Candidate>()
-  for section in sections {
-    invariant every queued in queue.items() { is_sound(queued, totals, sections, limits) }
+  for done, section in sections {
+    invariant is_sound(queue.items(), totals, sections, limits)
+    invariant is_complete(queue.items(), totals, sections[..done], limits, [])
 
-    for window in windows_over(totals, section, limits.min) {
-      invariant every queued in queue.items() { is_sound(queued, totals, sections, limits) }
-
-      enqueue(edit queue, totals, window, limits)
-    }
+    enqueue(edit queue, totals, windows_over(totals, section, limits.min), limits)
   }
 
   // Picks only make a window's best worse, so a candidate that's out of date can wait for its turn.
   var picks = List<Stretch>(), is_taken = List.filled(totals.item_count(), false)
   while picks.size < count {
-    invariant every queued in queue.items() { is_sound(queued, totals, sections, limits) }
-    invariant is_taken.size == totals.item_count() and picks.size <= max(count, 0)
-    invariant every found in picks {
-      totals.has(found) and fits_any(totals, sections, limits, found.start, found.end)
-    }
+    invariant is_sound(queue.items(), totals, sections, limits)
+    invariant is_complete(queue.items(), totals, sections, limits, picks)
+    invariant is_taken.size == totals.item_count() and marks(is_taken, picks)
+    invariant picks.size <= max(count, 0)
+    invariant every at, found in picks { is_next(totals, sections, limits, picks[..at], found) }
 
-    invariant every found in picks {
-      every at in found.start..found.end { is_taken[at] }
-    }
-
-    invariant are_apart(picks)
-
+    spec waiting = queue.items()
     Candidate { window, stretch } = queue.pop(goes_before) else break
-    if not is_taken[stretch.start..stretch.end].has(true) {
-      is_taken[stretch.start..stretch.end].fill(true)
-      picks.push(stretch)
+    prove every queued in waiting {
+      holds_off(stretch, density_of(queued.stretch), queued.stretch.start, queued.stretch.end)
     }
 
-    for part in free_parts(window, is_taken) {
-      invariant every queued in queue.items() { is_sound(queued, totals, sections, limits) }
+    prove is_covered(sections, window.start, window.end)
+      and is_best_in(totals, window, limits, window.end + 1, stretch)
+    spec earlier = picks
+    proof free_misses_picks(is_taken, picks, stretch.start, stretch.end)
+    if take_if_free(edit is_taken, stretch) {
+      prove every end in 0..=totals.item_count() {
+        every start in 0..end {
+          if is_left(totals, sections, limits, picks, start, end) {
+            holds_off(stretch, totals.slope(start, end), start, end)
+          }
+        }
+      } by {
+        tight_is_enough(waiting, totals, sections, limits, picks, stretch, start, end)
+      }
 
-      enqueue(edit queue, totals, part, limits)
+      prove is_next(totals, sections, limits, picks, stretch)
+      picks.push(stretch)
+      prove every at in 0..=earlier.size { picks[..at] == earlier[..at] }
+    }
+
+    parts = free_parts(window, is_taken)
+    spec others = queue.items()
+    prove every queued in waiting { queued.window == window or others.has(queued) }
+    enqueue(edit queue, totals, parts, limits)
+    prove every end in 0..=totals.item_count() {
+      every start in 0..end {
+        if is_left(totals, sections, limits, picks, start, end)
+            and is_tight(totals, limits.min, start, end) {
+          is_queued(queue.items(), start, end)
+        }
+      }
+    } by {
+      prove misses_all(earlier, start, end)
+      prove is_queued(waiting, start, end)
+      free_misses_picks(is_taken, picks, start, end)
+      prove if window.start <= start and end <= window.end {
+        is_covered(parts, start, end)
+      } else {
+        is_queued(others, start, end)
+      }
+
+      added_is_queued(others, queue.items(), totals, parts, limits, start, end)
     }
   }
 
   picks
 }
 
-spec fn is_sound(candidate: Candidate, totals: Totals, sections: [Span], limits: Limits) -> Bool {
-  Candidate { window, stretch } = candidate
-  totals.has(stretch)
-    and fits(totals, window, limits, stretch.start, stretch.end)
-    and any section in sections { is_inside(window, section) }
-}
-
-spec fn is_inside(inner: Span, outer: Span) -> Bool {
-  outer.start <= inner.start and inner.end <= outer.end
-}
-
 fn goes_before(a: Candidate, b: Candidate) -> Bool { beats(a.stretch, b.stretch) }
 
-fn enqueue(edit queue: Heap<Candidate>, totals: Totals, window: Span, limits: Limits) {
-  proved require window.end <= totals.item_count()
+// Queues the best stretch of each window that has one.
+fn enqueue(edit queue: Heap<Candidate>, totals: Totals, windows: [Span], limits: Limits) {
+  proved require every window in windows { window.end <= totals.item_count() }
+  proved require is_heap(queue.items(), goes_before)
+  claim has_added(old queue.items(), queue.items(), totals, windows, limits)
 
-  stretch = best_in(totals, window, limits) else return
-  queue.push(Candidate { window, stretch }, goes_before)
+  spec original = queue.items()
+  for done, window in windows {
+    invariant has_added(original, queue.items(), totals, windows[..done], limits)
+
+    stretch = best_in(totals, window, limits) else continue
+    queue.push(Candidate { window, stretch }, goes_before)
+  }
+}
+
+// Marks the stretch's items as taken, unless one of them already is.
+fn take_if_free(edit is_taken: [Bool], stretch: Stretch) -> Bool {
+  proved require stretch.start <= stretch.end <= is_taken.size
+  claim result == is_free(old is_taken, stretch.start, stretch.end)
+  claim every at in 0..is_taken.size {
+    is_taken[at] == ((old is_taken)[at] or (result and stretch.start <= at < stretch.end))
+  }
+
+  if is_taken[stretch.start..stretch.end].has(true) { return false }
+  is_taken[stretch.start..stretch.end].fill(true)
+  true
 }
 
 // Covers a section with windows, so that any stretch that could ever be picked is inside one.
 fn windows_over(totals: Totals, section: Span, min_width: Width) -> List<Span> {
   proved require section.end <= totals.item_count()
   claim every window in result { is_inside(window, section) }
-
-  var step_starts: List<Size> = [section.start]
-  for at in section.start..section.end {
-    invariant step_starts.size > 0
-    invariant every step, start in step_starts {
-      section.start <= start and (step == 0 or start <= section.end)
+  claim every to in 0..=section.end {
+    every from in section.start..to {
+      if is_tight(totals, min_width, from, to) { is_covered(result, from, to) }
     }
-
-    if totals.width(step_starts[step_starts.size - 1], at) >= min_width { step_starts.push(at) }
   }
 
-  var windows = List<Span>()
-  for step in 0..step_starts.size by stride_steps {
-    end = step_starts.get(step + stride_steps + overlap_steps) else section.end
-    windows.push(Span { start: step_starts[step], end })
+  steps = step_starts(totals, section, min_width)
+  var windows = List<Span>(), step: Size = 0
+  while step < steps.size {
+    invariant every window in windows { is_inside(window, section) }
+    invariant every to in 0..=section.end {
+      every from in section.start..to {
+        if from < (steps.get(step) else section.end) and is_tight(totals, min_width, from, to) {
+          is_covered(windows, from, to)
+        }
+      }
+    }
+
+    next = step + stride_steps
+    prove if next + 2 < steps.size {
+      is_step(totals, steps[next], steps[next + 1], min_width)
+        and is_step(totals, steps[next + 1], steps[next + 2], min_width)
+    }
+
+    windows.push(Span { start: steps[step], end: steps.get(next + overlap_steps) else section.end })
+    step = next
   }
 
   windows
+}
+
+// Divides a section into steps, of which only the last may be too narrow.
+fn step_starts(totals: Totals, section: Span, min_width: Width) -> List<Size> {
+  proved require section.end <= totals.item_count()
+  claim are_steps(totals, result, section, min_width)
+
+  var starts: List<Size> = [section.start]
+  for at in section.start..section.end {
+    invariant are_steps(totals, starts, section, min_width) and starts[starts.size - 1] <= at
+
+    if totals.width(starts[starts.size - 1], at) >= min_width { starts.push(at) }
+  }
+
+  starts
 }
 
 // Returns the longest runs in a window that have no item taken.
 fn free_parts(window: Span, is_taken: [Bool]) -> List<Span> {
   proved require window.end <= is_taken.size
   claim every part in result { is_inside(part, window) }
+  claim every to in 0..=window.end {
+    every from in window.start..to {
+      if is_free(is_taken, from, to) { is_covered(result, from, to) }
+    }
+  }
 
   var parts = List<Span>(), start = window.start
   for at in window.start..window.end {
+    invariant start >= window.start and every part in parts { is_inside(part, window) }
+    invariant every to in 0..=window.end {
+      every from in window.start..to {
+        if from < start and is_free(is_taken, from, to) { is_covered(parts, from, to) }
+      }
+    }
+
     if not is_taken[at] { continue }
     if start < at { parts.push(Span { start, end: at }) }
     start = at + 1
@@ -130,4 +207,38 @@ fn free_parts(window: Span, is_taken: [Bool]) -> List<Span> {
 
   if start < window.end { parts.push(Span { start, end: window.end }) }
   parts
+}
+
+pub spec fn is_left(
+  totals: Totals,
+  sections: [Span],
+  limits: Limits,
+  picks: [Stretch],
+  start: Int,
+  end: Int,
+) -> Bool {
+  fits_any(totals, sections, limits, start, end) and misses_all(picks, start, end)
+}
+
+// Whether `found` is the best stretch that the picks have left, or none if they've left none.
+pub spec fn is_next(
+  totals: Totals,
+  sections: [Span],
+  limits: Limits,
+  picks: [Stretch],
+  found: Stretch?,
+) -> Bool {
+  if found is some(best)
+      and not (totals.has(best)
+        and is_left(totals, sections, limits, picks, best.start, best.end)) {
+    return false
+  }
+
+  every end in 0..=totals.item_count() {
+    every start in 0..end {
+      if is_left(totals, sections, limits, picks, start, end) {
+        found is some(best) and holds_off(best, totals.slope(start, end), start, end)
+      }
+    }
+  }
 }

@@ -36,16 +36,6 @@ pub spec fn holds_off(leader: Stretch, rival: Int, start: Int, end: Int) -> Bool
   rival < density_of(leader) or (rival == density_of(leader) and is_first)
 }
 
-// Whether no two of these share an item.
-pub spec fn are_apart(stretches: [Stretch]) -> Bool {
-  every later in 0..stretches.size {
-    every earlier in 0..later {
-      stretches[earlier].end <= stretches[later].start
-        or stretches[later].end <= stretches[earlier].start
-    }
-  }
-}
-
 // Whether the span shares an item with `start..end`, or is empty and strictly inside it.
 pub spec fn Span.cuts(self, start: Int, end: Int) -> Bool { start < @end and @start < end }
 

@@ -1,8 +1,12 @@
 // Carries what the searches prove about totals and sections over to the caller's items and options.
 
-import /rules { amount_of, crosses_none, is_as_good, is_best, is_permitted, is_sound, width_of }
+import /rules {
+  amount_of, crosses_none, is_as_good, is_best, is_best_left, is_permitted, is_sound, misses_all,
+  width_of,
+}
 import ../barriers { are_sections }
 import ../input { Item, Options }
+import ../picks { is_next }
 import ../section { Limits, fits_any, is_best_in_any }
 import ../stretch { Span, Stretch, holds_off }
 import ../totals { Totals, matches_items }
@@ -51,25 +55,34 @@ proof fn holding_off_is_as_good(
   density_keeps_order(totals.rise(start, end), totals.run(start, end), found.amount, found.width)
 }
 
-pub proof fn answer_is_best(
+pub proof fn answer_is_best_left(
   totals: Totals,
   sections: [Span],
   items: [Item],
   min_width: Int,
   options: Options,
   limits: Limits,
+  picks: [Stretch],
+  given_picks: [Stretch],
   found: Stretch?,
   answer: Stretch?,
 ) {
   require describe(totals, sections, items, options), limits.are_from(min_width, options.max_width)
-  require is_best_in_any(totals, sections, limits, found)
+  require is_next(totals, sections, limits, picks, found), picks.size == given_picks.size
+  require every at, pick in picks { totals.restores(pick, given_picks[at]) }
   require if found is some(best) {
     answer is some(given) and totals.restores(best, given)
   } else {
     answer is none
   }
 
-  claim is_best(items, min_width, options, answer)
+  claim is_best_left(items, min_width, options, given_picks, answer)
+
+  prove every end in 0..=items.size {
+    every start in 0..end {
+      misses_all(picks, start, end) == misses_all(given_picks, start, end)
+    }
+  }
 
   prove every end in 0..=items.size {
     every start in 0..end {
@@ -91,4 +104,27 @@ pub proof fn answer_is_best(
       holding_off_is_as_good(totals, items, options, best, given, start, end)
     }
   }
+}
+
+pub proof fn answer_is_best(
+  totals: Totals,
+  sections: [Span],
+  items: [Item],
+  min_width: Int,
+  options: Options,
+  limits: Limits,
+  found: Stretch?,
+  answer: Stretch?,
+) {
+  require describe(totals, sections, items, options), limits.are_from(min_width, options.max_width)
+  require is_best_in_any(totals, sections, limits, found)
+  require if found is some(best) {
+    answer is some(given) and totals.restores(best, given)
+  } else {
+    answer is none
+  }
+
+  claim is_best(items, min_width, options, answer)
+
+  answer_is_best_left(totals, sections, items, min_width, options, limits, [], [], found, answer)
 }
