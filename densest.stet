@@ -2,6 +2,8 @@
 
 pub module
 
+must not panic
+
 import ./rules { is_best, is_best_left, is_valid_input }
 import ./search/barriers { sections_between }
 import ./search/input
@@ -25,6 +27,7 @@ pub type Stretch = stretch.Stretch
 // goes to the earlier start, and then to the earlier end. It takes linear time.
 pub fn best(items: [Item], min_width: Int, options: Options = Options {}) -> Stretch?
     fails Problem {
+  claim terminates
   claim succeeds == is_valid_input(items, options)
   claim if succeeds { is_best(items, min_width, options, result) }
 
@@ -44,6 +47,7 @@ pub fn best_for_each(
   min_widths: [Int],
   options: Options = Options {},
 ) -> List<Stretch?> fails Problem {
+  claim terminates
   claim succeeds == is_valid_input(items, options)
   claim if succeeds {
     result.size == min_widths.size
@@ -70,6 +74,7 @@ pub fn top(
   count: Int,
   options: Options = Options {},
 ) -> List<Stretch> fails Problem {
+  claim terminates
   claim succeeds == is_valid_input(items, options)
   claim if succeeds {
     every at, pick in result { is_best_left(items, min_width, options, result[..at], pick) }

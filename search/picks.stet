@@ -46,6 +46,7 @@ pub fn pick(totals: Totals, sections: [Span], limits: Limits, count: Int) -> Lis
     invariant is_taken.size == totals.item_count() and marks(is_taken, picks)
     invariant picks.size <= max(count, 0)
     invariant every at, found in picks { is_next(totals, sections, limits, picks[..at], found) }
+    decreases (count - picks.size, stale_count(queue.items(), is_taken))
 
     spec waiting = queue.items()
     Candidate { window, stretch } = queue.pop(goes_before) else break
@@ -108,10 +109,12 @@ fn enqueue(edit queue: Heap<Candidate>, totals: Totals, windows: [Span], limits:
   proved require every window in windows { window.end <= totals.item_count() }
   proved require is_heap(queue.items(), goes_before)
   claim has_added(old queue.items(), queue.items(), totals, windows, limits)
+  claim adds_nothing_stale(old queue.items(), queue.items(), windows)
 
   spec original = queue.items()
   for done, window in windows {
     invariant has_added(original, queue.items(), totals, windows[..done], limits)
+    invariant adds_nothing_stale(original, queue.items(), windows)
 
     stretch = best_in(totals, window, limits) else continue
     queue.push(Candidate { window, stretch }, goes_before)
@@ -184,7 +187,10 @@ fn step_starts(totals: Totals, section: Span, min_width: Width) -> List<Size> {
 // Returns the longest runs in a window that have no item taken.
 fn free_parts(window: Span, is_taken: [Bool]) -> List<Span> {
   proved require window.end <= is_taken.size
-  claim every part in result { is_inside(part, window) }
+  claim every part in result {
+    is_inside(part, window) and is_free(is_taken, part.start, part.end)
+  }
+
   claim every to in 0..=window.end {
     every from in window.start..to {
       if is_free(is_taken, from, to) { is_covered(result, from, to) }
@@ -194,6 +200,8 @@ fn free_parts(window: Span, is_taken: [Bool]) -> List<Span> {
   var parts = List<Span>(), start = window.start
   for at in window.start..window.end {
     invariant start >= window.start and every part in parts { is_inside(part, window) }
+    invariant every part in parts { is_free(is_taken, part.start, part.end) }
+    invariant every item in start..at { not is_taken[item] }
     invariant every to in 0..=window.end {
       every from in window.start..to {
         if from < start and is_free(is_taken, from, to) { is_covered(parts, from, to) }

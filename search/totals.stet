@@ -76,22 +76,25 @@ pub fn Totals.of(items: [Item], goal: Goal) -> Totals fails Problem {
   Totals { points, goal }
 }
 
-fn toward(goal: Goal, amount: i128) -> i128 {
+fn toward(goal: Goal, amount: Int) -> i128 {
   match goal {
     :highest => amount
-    :lowest => -amount
+    :lowest => -i128(amount)
   }
 }
 
 pub fn Totals.item_count(self) -> Size { @points.size - 1 }
 
 pub fn Totals.width(self, start: Size, end: Size) -> Int {
+  proved require start <= end <= @item_count()
+
   @points[end].width - @points[start].width
 }
 
 pub fn Totals.stretch(self, start: Size, end: Size) -> Stretch {
+  proved require start < end <= @item_count()
   claim result.start == start and result.end == end
-  claim if start < end { @has(result) }
+  claim @has(result)
 
   amount = @points[end].amount - @points[start].amount
   Stretch { start, end, amount, width: @width(start, end) }
@@ -99,13 +102,15 @@ pub fn Totals.stretch(self, start: Size, end: Size) -> Stretch {
 
 // Whether the items `middle..end` are denser than the items `start..middle`.
 pub fn Totals.bends_up(self, start: Size, middle: Size, end: Size) -> Bool {
-  claim if start < middle < end { result == (@slope(start, middle) < @slope(middle, end)) }
+  proved require start < middle < end <= @item_count()
+  claim result == (@slope(start, middle) < @slope(middle, end))
 
   @stretch(middle, end).is_denser_than(@stretch(start, middle))
 }
 
 // Gives a stretch's amount the sign that it has in the caller's items.
 pub fn Totals.restored(self, stretch: Stretch) -> Stretch {
+  proved require @has(stretch)
   claim @restores(stretch, result)
 
   Stretch { ..stretch, amount: Int(toward(@goal, stretch.amount)) }

@@ -144,3 +144,16 @@ proof fn tight_is_enough(
     slope_is_between(totals, start, cut, end)
   }
 }
+
+// The candidates that have lost an item to a pick. Each pass that picks nothing gets rid of one.
+spec fn stale_count(queue: [Candidate], is_taken: [Bool]) -> Int {
+  queue.count(queued => not is_free(is_taken, queued.stretch.start, queued.stretch.end))
+}
+
+spec fn adds_nothing_stale(original: [Candidate], queue: [Candidate], windows: [Span]) -> Bool {
+  every is_taken: List<Bool> {
+    if every window in windows { is_free(is_taken, window.start, window.end) } {
+      stale_count(queue, is_taken) == stale_count(original, is_taken)
+    }
+  }
+}
