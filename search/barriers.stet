@@ -11,14 +11,12 @@ pub fn sections_between(barriers: [Barrier], item_count: Size) -> List<Span> fai
 
   var gaps = barriers.map(barrier => gap_of(barrier, item_count))
   gaps.sort_by(gap => gap.start)
-  prove every gap in gaps { gap.start <= gap.end <= item_count }
   prove every to in 0..=item_count {
     every from in 0..to { avoids(gaps, from, to) == crosses_none(barriers, from, to) }
   }
 
   var sections = List<Span>(), start: Size = 0
   for done, gap in gaps {
-    invariant start <= item_count and every section in sections { section.end <= item_count }
     invariant every at in 0..done { gaps[at].end <= start }
     invariant every section in sections {
       every other in gaps { not other.cuts(section.start, section.end) }

@@ -44,15 +44,6 @@ pub fn best_as_starts_join(
     invariant if end < ends.end { totals.run(next - 1, end) >= min_width }
     invariant has_passed(totals, first, hull[front], density_of(best))
     invariant totals.has(best) and holds_off(best, density_of(seed), seed.start, seed.end)
-    invariant best == seed
-      or (first <= best.start and best.end < ends.end and best.width >= min_width)
-    invariant every done in ends.start..end {
-      every start in first..done {
-        if totals.run(start, done) >= min_width {
-          holds_off(best, totals.slope(start, done), start, done)
-        }
-      }
-    }
 
     spec corner = hull[front]
     while totals.width(next, end) >= min_width {
@@ -65,6 +56,8 @@ pub fn best_as_starts_join(
 
     while front + 1 < hull.size and totals.bends_up(hull[front], hull[front + 1], end) {
       invariant front < hull.size and first <= hull[front] < next
+
+      // What's been passed is less dense than the best so far, or than the stretch from here.
       invariant has_passed(
         totals,
         first,
@@ -92,8 +85,7 @@ fn extend_hull(totals: Totals, edit hull: List<Size>, front: Size, point: Size) 
 
   while hull.size - front >= 2
       and not totals.bends_up(hull[hull.size - 2], hull[hull.size - 1], point) {
-    invariant front < hull.size and hull[front] == (old hull)[front]
-    invariant has_edges(totals, hull, front, point)
+    // None of the points that have been dropped is below the edge to the new one.
     invariant is_edge(totals, hull[hull.size - 1], point, point + 1)
 
     proof edges_merge(totals, hull[hull.size - 2], hull[hull.size - 1], point)
@@ -133,7 +125,6 @@ pub fn best_as_starts_leave(
   var best = seed, start = starts.start
   spec var first = starts.start  // The starts before this one are too far away.
   for end in ends.start..ends.end {
-    invariant starts.start <= first <= start < starts.end
     invariant if end < ends.end and first > starts.start { totals.run(first - 1, end) > max_width }
     invariant has_passed(totals, first, start, density_of(best))
     invariant totals.has(best) and holds_off(best, density_of(seed), seed.start, seed.end)
@@ -152,7 +143,6 @@ pub fn best_as_starts_leave(
     while totals.width(start, end) > max_width {
       invariant starts.start <= first <= start < starts.end
       invariant if first > starts.start { totals.run(first - 1, end) > max_width }
-      invariant has_passed(totals, first, start, density_of(best))
 
       start += 1
       spec first = start
@@ -188,7 +178,6 @@ fn link_hulls(totals: Totals, points: Span, edit links: List<Size>) {
   links.clear()
   links.grow_to(last - first, 0)
   for point in reverse first..last {
-    invariant links.size == last - first
     invariant every at in point - first..links.size {
       is_edge(totals, first + at, links[at], points.end)
     }

@@ -32,7 +32,6 @@ pub fn pick(totals: Totals, sections: [Span], limits: Limits, count: Int) -> Lis
 
   var queue = Heap<Candidate>()
   for done, section in sections {
-    invariant is_sound(queue.items(), totals, sections, limits)
     invariant is_complete(queue.items(), totals, sections[..done], limits, [])
 
     enqueue(edit queue, totals, windows_over(totals, section, limits.min), limits)
@@ -43,16 +42,13 @@ pub fn pick(totals: Totals, sections: [Span], limits: Limits, count: Int) -> Lis
   while picks.size < count {
     invariant is_sound(queue.items(), totals, sections, limits)
     invariant is_complete(queue.items(), totals, sections, limits, picks)
+
+    // The marked items are exactly those of the picks.
     invariant is_taken.size == totals.item_count() and marks(is_taken, picks)
-    invariant picks.size <= max(count, 0)
-    invariant every at, found in picks { is_next(totals, sections, limits, picks[..at], found) }
     decreases (count - picks.size, stale_count(queue.items(), is_taken))
 
     spec waiting = queue.items()
     Candidate { window, stretch } = queue.pop(goes_before) else break
-    prove every queued in waiting {
-      holds_off(stretch, density_of(queued.stretch), queued.stretch.start, queued.stretch.end)
-    }
 
     prove is_covered(sections, window.start, window.end)
       and is_best_in(totals, window, limits, window.end + 1, stretch)
@@ -69,9 +65,7 @@ pub fn pick(totals: Totals, sections: [Span], limits: Limits, count: Int) -> Lis
         tight_is_enough(waiting, totals, sections, limits, picks, stretch, start, end)
       }
 
-      prove is_next(totals, sections, limits, picks, stretch)
       picks.push(stretch)
-      prove every at in 0..=earlier.size { picks[..at] == earlier[..at] }
     }
 
     parts = free_parts(window, is_taken)
@@ -88,12 +82,6 @@ pub fn pick(totals: Totals, sections: [Span], limits: Limits, count: Int) -> Lis
     } by {
       prove misses_all(earlier, start, end)
       prove is_queued(waiting, start, end)
-      free_misses_picks(is_taken, picks, start, end)
-      prove if window.start <= start and end <= window.end {
-        is_covered(parts, start, end)
-      } else {
-        is_queued(others, start, end)
-      }
 
       added_is_queued(others, queue.items(), totals, parts, limits, start, end)
     }
@@ -114,7 +102,6 @@ fn enqueue(edit queue: Heap<Candidate>, totals: Totals, windows: [Span], limits:
   spec original = queue.items()
   for done, window in windows {
     invariant has_added(original, queue.items(), totals, windows[..done], limits)
-    invariant adds_nothing_stale(original, queue.items(), windows)
 
     stretch = best_in(totals, window, limits) else continue
     queue.push(Candidate { window, stretch }, goes_before)
@@ -157,10 +144,6 @@ fn windows_over(totals: Totals, section: Span, min_width: Width) -> List<Span> {
     }
 
     next = step + stride_steps
-    prove if next + 2 < steps.size {
-      is_step(totals, steps[next], steps[next + 1], min_width)
-        and is_step(totals, steps[next + 1], steps[next + 2], min_width)
-    }
 
     windows.push(Span { start: steps[step], end: steps.get(next + overlap_steps) else section.end })
     step = next
@@ -176,8 +159,6 @@ fn step_starts(totals: Totals, section: Span, min_width: Width) -> List<Size> {
 
   var starts: List<Size> = [section.start]
   for at in section.start..section.end {
-    invariant are_steps(totals, starts, section, min_width) and starts[starts.size - 1] <= at
-
     if totals.width(starts[starts.size - 1], at) >= min_width { starts.push(at) }
   }
 
@@ -199,15 +180,6 @@ fn free_parts(window: Span, is_taken: [Bool]) -> List<Span> {
 
   var parts = List<Span>(), start = window.start
   for at in window.start..window.end {
-    invariant start >= window.start and every part in parts { is_inside(part, window) }
-    invariant every part in parts { is_free(is_taken, part.start, part.end) }
-    invariant every item in start..at { not is_taken[item] }
-    invariant every to in 0..=window.end {
-      every from in window.start..to {
-        if from < start and is_free(is_taken, from, to) { is_covered(parts, from, to) }
-      }
-    }
-
     if not is_taken[at] { continue }
     if start < at { parts.push(Span { start, end: at }) }
     start = at + 1

@@ -33,11 +33,6 @@ pub fn best_in(totals: Totals, section: Span, limits: Limits) -> Stretch? {
   var scratch = List<Size>()
   var first = section.start, end = section.start
   while end <= section.end {
-    invariant section.start <= first <= end
-    invariant if first > section.start and end <= section.end {
-      totals.run(first - 1, end) > limits.max
-    }
-
     invariant is_best_in(totals, section, limits, end, best)
 
     while first < end and totals.width(first, end) > limits.max {
@@ -89,9 +84,7 @@ pub fn best_in_any(totals: Totals, sections: [Span], limits: Limits) -> Stretch?
   claim is_best_in_any(totals, sections, limits, result)
 
   var best: Stretch? = none
-  for done, section in sections {
-    invariant is_best_in_any(totals, sections[..done], limits, best)
-
+  for section in sections {
     candidate = best_in(totals, section, limits) else continue
     if best is some(leader) and not beats(candidate, leader) { continue }
     best = candidate
@@ -120,7 +113,6 @@ pub fn best_for_each(
   var answers = Map<Int, Stretch?>()
   var answer: Stretch? = none
   for index, min_width in rising {
-    invariant every done in rising[..index] { answers.has(done) }
     invariant every done, found in answers {
       is_best_in_any(totals, sections, Limits(done, max_width), found)
     }

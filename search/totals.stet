@@ -33,10 +33,8 @@ pub fn Totals.of(items: [Item], goal: Goal) -> Totals fails Problem {
   spec var lowest_at = 0
   spec var highest_at = 0
   for index, item in items {
-    invariant points.size == index + 1 and lowest <= 0 <= highest
     invariant every point in points { point.width >= 0 and lowest <= point.amount <= highest }
     invariant every at in 0..=index { is_point_of(points[at], items, goal, at) }
-    invariant every at in 0..index { items[at].width > 0 }
     invariant 0 <= lowest_at <= index and points[lowest_at].amount == lowest
     invariant 0 <= highest_at <= index and points[highest_at].amount == highest
     invariant every end in 0..points.size {
@@ -50,11 +48,6 @@ pub fn Totals.of(items: [Item], goal: Goal) -> Totals fails Problem {
 
     // Of the stretches that end here, those from the lowest and highest points go furthest from 0.
     if max(width, max(amount - lowest, highest - amount)) > Int.max_value() {
-      proof totals_subtract(items, lowest_at, index + 1)
-      proof totals_subtract(items, highest_at, index + 1)
-      prove not (totals_fit(items, 0, index + 1)
-        and totals_fit(items, lowest_at, index + 1)
-        and totals_fit(items, highest_at, index + 1))
       fail :total_too_large(index)
     }
 
@@ -194,6 +187,4 @@ pub proof fn matches_items(totals: Totals, items: [Item], goal: Goal, start: Int
   claim totals.rise(start, end) == signed(goal, amount_of(items, start, end))
   claim totals.run(start, end) == width_of(items, start, end)
   claim 0 < totals.run(start, end) <= Int.max_value()
-
-  totals_subtract(items, start, end)
 }

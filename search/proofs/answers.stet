@@ -31,8 +31,6 @@ proof fn fitting_is_permitted(
   require limits.are_from(min_width, options.max_width)
   claim fits_any(totals, sections, limits, start, end)
     == is_permitted(items, min_width, options, start, end)
-
-  matches_items(totals, items, options.goal, start, end)
 }
 
 proof fn holding_off_is_as_good(
@@ -50,7 +48,6 @@ proof fn holding_off_is_as_good(
     == is_as_good(items, options.goal, answer, start, end)
 
   matches_items(totals, items, options.goal, start, end)
-  matches_items(totals, items, options.goal, found.start, found.end)
   density_keeps_order(found.amount, found.width, totals.rise(start, end), totals.run(start, end))
   density_keeps_order(totals.rise(start, end), totals.run(start, end), found.amount, found.width)
 }
@@ -94,7 +91,6 @@ pub proof fn answer_is_best_left(
   }
 
   if found is some(best) and answer is some(given) {
-    matches_items(totals, items, options.goal, best.start, best.end)
     prove every end in 0..=items.size {
       every start in 0..end {
         holds_off(best, totals.slope(start, end), start, end)

@@ -20,6 +20,8 @@ pub proof fn density_keeps_order(a: Int, a_width: Int, b: Int, b_width: Int) {
   of_a = density(a, a_width)
   of_b = density(b, b_width)
   both = a_width * b_width
+
+  // Scale each density's bounds by the other width, so that both are over one denominator.
   density_is_floor(a, a_width)
   density_is_floor(b, b_width)
   product_grows(a_width, b_width, Int.max_value(), Int.max_value())

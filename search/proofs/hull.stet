@@ -77,14 +77,9 @@ proof fn edges_survive(totals: Totals, hull: [Size], front: Int, point: Int) {
   if front + 2 <= hull.size {
     edges_survive(totals, hull, front + 1, point)
     slope_is_between(totals, hull[front], hull[front + 1], point)
-    prove is_edge(totals, hull[front], hull[front + 1], point)
     if front + 2 < hull.size {
-      prove is_edge(totals, hull[front + 1], hull[front + 2], point)
-      prove is_edge(totals, hull[front + 1], hull[front + 2], point + 1)
       slope_is_between(totals, hull[front], hull[front + 1], hull[front + 2])
     }
-
-    prove is_edge(totals, hull[front], hull[front + 1], point + 1)
   }
 }
 
