@@ -15,7 +15,6 @@ import ./search/stretch
 import ./search/totals { Totals }
 
 pub type Barrier = input.Barrier
-
 pub type Goal = input.Goal
 pub type Item = input.Item
 pub type Options = input.Options

@@ -1,6 +1,6 @@
 // Divides the items into the sections that lie between barriers.
 
-import /rules { crosses, crosses_none, is_in_range }
+import ../rules { crosses, crosses_none, is_in_range }
 import ./input { Barrier, Problem }
 import ./stretch { Span, is_covered }
 

@@ -6,7 +6,7 @@
 // each section is covered with short windows that overlap, and a pick only disturbs the few that it
 // touches.
 
-import /rules { misses_all }
+import ../rules { misses_all }
 import ./section { Limits, Width, best_in, fits, fits_any, is_best_in }
 import ./stretch { Span, Stretch, beats, density_of, holds_off, is_covered }
 import ./totals { Totals, slope_is_between }

@@ -2,7 +2,7 @@
 //
 // The searches only look for the highest average. To find the lowest, the amounts are negated here.
 
-import /rules { amount_of, are_valid, totals_fit, width_of }
+import ../rules { amount_of, are_valid, totals_fit, width_of }
 import ./input { Goal, Item, Problem }
 import ./proofs/density { density, is_between, joined_is_between }
 import ./stretch { Stretch, density_of }

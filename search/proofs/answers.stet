@@ -1,6 +1,6 @@
 // Carries what the searches prove about totals and sections over to the caller's items and options.
 
-import /rules {
+import ../../rules {
   amount_of, crosses_none, is_as_good, is_best, is_best_left, is_permitted, is_sound, misses_all,
   width_of,
 }
