@@ -18,3 +18,13 @@
 4. Raising the minimum width never improves the best average.
 5. Further stretches never share an item, and each is the best that the earlier ones left.
 6. Bad input is refused with a reason, and good input is never refused.
+
+## Other rules
+- A minimum width of 0 or less allows any stretch that isn't empty.
+- A maximum below the minimum permits nothing. It isn't an error, since a list of minimum widths may
+  well run past the maximum.
+- A count of 0 or less gives no picks. The input is checked even then, and when no widths are given.
+- Barriers may repeat and come in any order. One before the first item or after the last does nothing.
+- An item that a barrier rules out still has to be valid, and the limit on totals counts runs that
+  cross barriers too.
+- Fewer than two samples make no items.
