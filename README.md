@@ -20,16 +20,23 @@ fn main() {
   ]
 
   if densest.best(legs, min_width: 3219) is some(climb) {
-    // Prints "275 m up in 3500 m, on legs 1..4".
     Console.print("{climb.amount} m up in {climb.width} m, on legs {climb.start}..{climb.end}")
   }
 
-  // Prints -0.045, and then 0.054.
+  // The lowest averages, of stretches that don't cross from leg 2 to leg 3.
   options = Options { goal: :lowest, max_width: 2500, barriers: [:before(3)] }
   for pick in densest.top(legs, min_width: 2000, count: 5, options: options) {
     Console.print(pick.average().to_fixed(3))
   }
 }
+```
+
+It prints:
+
+```text
+275 m up in 3500 m, on legs 1..4
+-0.045
+0.054
 ```
 
 demo/main.stet is a longer example, which starts from fractional samples. Build it with
