@@ -17,7 +17,7 @@
 3. A stretch's amount and width are the true totals of its items.
 4. Raising the minimum width never improves the best average.
 5. Further stretches never share an item, and each is the best that the earlier ones left.
-6. Bad input is refused with a reason, and good input is never refused.
+6. Bad input is refused with a reason that's true of it, and good input is never refused.
 
 ## Other rules
 - A minimum width of 0 or less allows any stretch that isn't empty.

@@ -73,6 +73,9 @@ A call fails with a `Problem` if a width isn't positive, a barrier is outside th
 of items has a total beyond ±(2^63 - 1). `items_between` also fails on a sample that isn't finite or
 is too large. Its rounded positions have to rise, so first drop samples taken while standing still.
 
+If several things are wrong, a search names the first item at fault, and its width before a total
+that ends with it. If the items are valid, it names the first barrier in the list that's outside them.
+
 ## What's proved
 
 These hold for every input to `best`, `top` and `best_for_each`. The claims are in densest.stet and
@@ -84,12 +87,13 @@ proved.stet, and rules.stet defines their terms.
 - Raising the minimum width never improves the best average.
 - Each pick of `top` is the best that shares no item with an earlier one. It returns no more than
   `count`, and fewer only if nothing is left.
-- A search fails exactly when its input has one of the problems above.
+- A search fails exactly when its input has one of the problems above, and names the first of them,
+  with the right index.
 - A search always ends and never panics, given enough memory.
 
 ## What's only tested
 
-- What `items_between` and `average()` return, and which problem a failure names.
+- What `items_between` and `average()` return, and which problem `items_between` names.
 - The running times are measured, and aren't proved.
 
 The tests also compare all three searches with a slow, plain version in model.tests.

@@ -4,7 +4,7 @@ pub module
 
 must not panic
 
-import ./rules { is_best, is_best_left, is_valid_input }
+import ./rules { is_best, is_best_left, is_first_problem, is_valid_input }
 import ./search/barriers { sections_between }
 import ./search/input
 import ./search/picks
@@ -28,6 +28,7 @@ pub fn best(items: [Item], min_width: Int, options: Options = Options {}) -> Str
     fails Problem {
   claim terminates
   claim succeeds == is_valid_input(items, options)
+  claim if fails problem { is_first_problem(items, options, problem) }
   claim if succeeds { is_best(items, min_width, options, result) }
 
   running = Totals.of(items, options.goal)
@@ -48,6 +49,7 @@ pub fn best_for_each(
 ) -> List<Stretch?> fails Problem {
   claim terminates
   claim succeeds == is_valid_input(items, options)
+  claim if fails problem { is_first_problem(items, options, problem) }
   claim if succeeds {
     result.size == min_widths.size
       and every at, min_width in min_widths { is_best(items, min_width, options, result[at]) }
@@ -75,6 +77,7 @@ pub fn top(
 ) -> List<Stretch> fails Problem {
   claim terminates
   claim succeeds == is_valid_input(items, options)
+  claim if fails problem { is_first_problem(items, options, problem) }
   claim if succeeds {
     every at, pick in result { is_best_left(items, min_width, options, result[..at], pick) }
   }

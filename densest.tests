@@ -78,6 +78,22 @@ test "a barrier outside the items is refused" {
     and named == barrier
 }
 
+test "of several problems, the first item's is named, and a barrier's only after those" {
+  most = Int.max_value()
+  options = Options { barriers: [:before(0), :item(9), :before(-1)] }
+  expect best(items_of([(1, 1), (1, 0), (1, -1)]), 1, options) fails :width_not_positive(1)
+  expect best(items_of([(most, 1), (1, 1), (1, 0)]), 1, options) fails :total_too_large(1)
+  expect best(items_of([(most, 1), (1, 0)]), 1, options) fails :width_not_positive(1)
+  expect best(items_of([(1, 1)]), 1, options) fails :barrier_out_of_range(:item(9))
+}
+
+test "barriers don't excuse an item or a total" {
+  options = Options { barriers: [:item(1)] }
+  expect best(items_of([(1, 1), (1, 0)]), 1, options) fails :width_not_positive(1)
+  items = items_of([(Int.max_value(), 1), (0, 1), (1, 1)])
+  expect best(items, 1, options) fails :total_too_large(2)
+}
+
 test "each problem says what's wrong" {
   expect Problem.width_not_positive(4).text() == "the width of item 4 isn't positive"
   expect Problem.total_too_large(4).text() == "a total that ends with item 4 doesn't fit in 64 bits"
@@ -176,6 +192,38 @@ test "every small input matches the model, under every pair of limits" {
         expect best(items, min_width, options) == model.best(items, min_width, options)
       }
     }
+  }
+}
+
+fn problem_of(search: fn() fails Problem) -> Problem? {
+  search() catch problem { return problem }
+  none
+}
+
+test "each search names the first problem in every small input, however many it has" {
+  most = Int.max_value()
+  kinds = items_of([
+    (1, 1),
+    (-1, 1),
+    (most, 1),
+    (-most, 1),
+    (Int.min_value(), 1),
+    (0, most - 1),
+    (most, 0),
+    (1, -1),
+  ])
+  barriers = [Barrier.before(-1), :before(3), :before(4), :item(-1), :item(1), :item(3)]
+  options = Options {
+    goal: each(Goal.all),
+    barriers: [barriers[each(0..barriers.size)], barriers[each(0..barriers.size)]],
+  }
+
+  for code in 0..kinds.size.pow(3) {
+    items = List.filled_by(3, index => kinds[code / kinds.size.pow(index) % kinds.size])
+    expected = model.problems(items, options).first()
+    expect problem_of(() => { _ = best(items, 1, options) }) == expected
+    expect problem_of(() => { _ = best_for_each(items, [1], options) }) == expected
+    expect problem_of(() => { _ = top(items, 1, 2, options) }) == expected
   }
 }
 

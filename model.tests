@@ -1,6 +1,6 @@
 // A slow, plain version of the package, written from the spec's words. It uses none of its code.
 
-import ./densest { Item, Options, Stretch }
+import ./densest { Item, Options, Problem, Stretch }
 
 // Checks every stretch in order, and keeps the first that has the best average.
 pub fn best(items: [Item], min_width: Int, options: Options) -> Stretch? {
@@ -31,6 +31,32 @@ pub fn all_picks(items: [Item], min_width: Int, take options: Options) -> List<S
 
   picks
 }
+
+// Lists all that's wrong with a search's input: with each item in turn, and then with each barrier.
+pub fn problems(items: [Item], options: Options) -> List<Problem> {
+  var found = List<Problem>()
+  for last, item in items {
+    if item.width <= 0 { found.push(:width_not_positive(last)) }
+    for first in 0..=last {
+      amount = items[first..=last].sum(it => i128(it.amount))
+      width = items[first..=last].sum(it => i128(it.width))
+      if is_too_large(amount) or is_too_large(width) { found.push(:total_too_large(last)) }
+    }
+  }
+
+  for barrier in options.barriers {
+    is_inside = match barrier {
+      :before(index) => 0 <= index <= items.size
+      :item(index) => 0 <= index < items.size
+    }
+
+    if not is_inside { found.push(:barrier_out_of_range(barrier)) }
+  }
+
+  found
+}
+
+fn is_too_large(total: i128) -> Bool { total > Int.max_value() or -total > Int.max_value() }
 
 pub fn improves_on(a: Stretch, b: Stretch, options: Options) -> Bool {
   match options.goal {

@@ -1,7 +1,7 @@
 // What the package promises, in terms of the caller's own items. Its claims are written with these
 // definitions, which use none of the search's code.
 
-import ./search/input { Barrier, Goal, Item, Options }
+import ./search/input { Barrier, Goal, Item, Options, Problem }
 import ./search/stretch { Stretch }
 
 pub spec fn amount_of(items: [Item], start: Int, end: Int) -> Int {
@@ -33,6 +33,44 @@ pub spec fn is_in_range(barrier: Barrier, item_count: Int) -> Bool {
 
 pub spec fn is_valid_input(items: [Item], options: Options) -> Bool {
   are_valid(items) and every barrier in options.barriers { is_in_range(barrier, items.size) }
+}
+
+// The items before `stop` have nothing wrong with them.
+pub spec fn are_valid_before(items: [Item], stop: Int) -> Bool {
+  0 <= stop <= items.size and every at in 0..stop {
+    items[at].width > 0 and every start in 0..=at { totals_fit(items, start, at + 1) }
+  }
+}
+
+// The problem is true of the item that it names, and no earlier item has one. If an item has both
+// problems, its width is the one that's named.
+pub spec fn is_first_item_problem(items: [Item], problem: Problem) -> Bool {
+  match problem {
+    :width_not_positive(at) =>
+      are_valid_before(items, at) and at < items.size and items[at].width <= 0
+    :total_too_large(at) => are_valid_before(items, at)
+      and at < items.size
+      and items[at].width > 0
+      and any start in 0..=at { not totals_fit(items, start, at + 1) }
+    else => false
+  }
+}
+
+// The problem names the first barrier in the list that's outside the items.
+pub spec fn is_first_barrier_problem(
+  barriers: [Barrier],
+  item_count: Int,
+  problem: Problem,
+) -> Bool {
+  problem is :barrier_out_of_range(named)
+    and barriers.find_where(barrier => not is_in_range(barrier, item_count)) is some(at)
+    and barriers[at] == named
+}
+
+// A barrier is only named if the items are valid.
+pub spec fn is_first_problem(items: [Item], options: Options, problem: Problem) -> Bool {
+  is_first_item_problem(items, problem)
+    or (are_valid(items) and is_first_barrier_problem(options.barriers, items.size, problem))
 }
 
 pub spec fn crosses(barrier: Barrier, start: Int, end: Int) -> Bool {

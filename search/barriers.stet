@@ -1,12 +1,13 @@
 // Divides the items into the sections that lie between barriers.
 
-import ../rules { crosses, crosses_none, is_in_range }
+import ../rules { crosses, crosses_none, is_first_barrier_problem, is_in_range }
 import ./input { Barrier, Problem }
 import ./stretch { Span, is_covered }
 
 // Returns the longest runs of items that cross no barrier. Barriers may repeat, in any order.
 pub fn sections_between(barriers: [Barrier], item_count: Size) -> List<Span> fails Problem {
   claim succeeds == every barrier in barriers { is_in_range(barrier, item_count) }
+  claim if fails problem { is_first_barrier_problem(barriers, item_count, problem) }
   claim if succeeds { are_sections(result, barriers, item_count) }
 
   var gaps = barriers.map(barrier => gap_of(barrier, item_count))

@@ -2,7 +2,7 @@
 //
 // The searches only look for the highest average. To find the lowest, the amounts are negated here.
 
-import ../rules { amount_of, are_valid, totals_fit, width_of }
+import ../rules { amount_of, are_valid, is_first_item_problem, totals_fit, width_of }
 import ./input { Goal, Item, Problem }
 import ./proofs/density { density, is_between, joined_is_between }
 import ./stretch { Stretch, density_of }
@@ -25,6 +25,7 @@ spec fn is_measurable(from: Point, to: Point) -> Bool {
 // Fails unless every width is positive, and every stretch's totals fit in an Int.
 pub fn Totals.of(items: [Item], goal: Goal) -> Totals fails Problem {
   claim succeeds == are_valid(items)
+  claim if fails problem { is_first_item_problem(items, problem) }
   claim if succeeds { result.is_of(items, goal) }
 
   var points: List<Point> = [Point { amount: 0, width: 0 }]
