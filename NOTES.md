@@ -4,6 +4,8 @@
 - **Are fractional amounts and widths wanted?** The spec only says how whole numbers compare. Items
   are whole numbers here, so every comparison is exact. Fractional samples are rounded first, to
   units that the caller chooses.
+- **May the scale for samples be 0 or less?** No, it's refused. A negative one would turn each climb
+  into a descent. If your positions fall, reverse the samples or negate the positions.
 - **Is a barrier a place between two items, or an item?** The spec doesn't say, so it can be either.
 - **Which of two stretches with the same average wins?** The one that starts first, and then the
   shorter one.
@@ -27,4 +29,4 @@
 - Barriers may repeat and come in any order. One before the first item or after the last does nothing.
 - An item that a barrier rules out still has to be valid, and the limit on totals counts runs that
   cross barriers too.
-- Fewer than two samples make no items.
+- Fewer than two samples make no items. The scale, and a lone sample, are checked even then.

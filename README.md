@@ -70,8 +70,9 @@ The options can be left out:
 | `barriers` | `[]` | `:before(i)` stands between items i - 1 and i. `:item(i)` keeps item i out of every stretch |
 
 A call fails with a `Problem` if a width isn't positive, a barrier is outside the items, or any run
-of items has a total beyond ±(2^63 - 1). `items_between` also fails on a sample that isn't finite or
-is too large. Its rounded positions have to rise, so first drop samples taken while standing still.
+of items has a total beyond ±(2^63 - 1). `items_between` also fails on a scale that isn't positive
+and finite, and on a sample that isn't finite or is too large. Its rounded positions have to rise,
+so first drop samples taken while standing still.
 
 If several things are wrong, a search names the first item at fault, and its width before a total
 that ends with it. If the items are valid, it names the first barrier in the list that's outside them.

@@ -121,7 +121,8 @@ pub fn top(
 
 // Makes item i from the change between samples i and i + 1, so a stretch runs from sample `start`
 // to sample `end`. Positions and levels are multiplied by `scale` and rounded, so a scale of 1000
-// turns meters into millimeters. The rounded positions have to rise.
+// turns meters into millimeters. The scale has to be positive, and the rounded positions have to
+// rise.
 pub fn items_between(samples: [Sample], scale: F64) -> List<Item> fails Problem {
   sampling.items_between(samples, scale)
 }

@@ -100,6 +100,7 @@ test "each problem says what's wrong" {
   expect Problem.barrier_out_of_range(:item(4)).text() == "the barrier at 4 is outside the items"
   expect Problem.sample_out_of_range(4).text()
     == "sample 4 isn't a number, or is too large for the scale"
+  expect Problem.scale_out_of_range.text() == "the scale isn't a positive, finite number"
 }
 
 test "the lowest average keeps its amount's own sign" {

@@ -25,6 +25,7 @@ pub type Problem =
   | total_too_large(Int)
   | barrier_out_of_range(Barrier)
   | sample_out_of_range(Int)
+  | scale_out_of_range
 
 pub Problem is Shown {
   fn text(self) -> LogLine {
@@ -34,6 +35,7 @@ pub Problem is Shown {
       :barrier_out_of_range(:before(index) | :item(index)) =>
         "the barrier at {index} is outside the items"
       :sample_out_of_range(index) => "sample {index} isn't a number, or is too large for the scale"
+      :scale_out_of_range => "the scale isn't a positive, finite number"
     }
   }
 }

@@ -7,6 +7,9 @@ pub data Sample { position: F64, level: F64 }
 
 // The samples are rounded, and not their differences, so errors don't add up along a stretch.
 pub fn items_between(samples: [Sample], scale: F64) -> List<Item> fails Problem {
+  // A negative scale would turn each climb into a descent, and let falling positions through.
+  if not (scale > 0.0 and scale.is_finite()) { fail :scale_out_of_range }
+
   var items = List<Item>(), last_position = 0, last_level = 0
   for index, sample in samples {
     position = (sample.position * scale).round().to_int() else fail :sample_out_of_range(index)

@@ -29,3 +29,16 @@ test "a change that's too large is refused" {
   expect converted([(-9e18, 0.0), (9e18, 0.0)]) fails :total_too_large(0)
   expect converted([(0.0, 9e18), (1.0, -9e18)]) fails :total_too_large(0)
 }
+
+test "a scale has to be positive and finite, whatever the samples are" {
+  scale = each(0.0, -0.0, -1.0, -1e-300, 0.0 / 0.0, F64.infinity(), -F64.infinity())
+  expect converted([(2.0, 0.0), (1.0, 5.0)], scale) fails :scale_out_of_range
+  expect converted([(1.0, 0.0), (2.0, 5.0)], scale) fails :scale_out_of_range
+  expect converted([], scale) fails :scale_out_of_range
+}
+
+test "a scale may be very small or very large" {
+  expected = [Item { amount: -3, width: 2 }]
+  expect converted([(0.0, 0.0), (2e300, -3e300)], scale: 1e-300) == expected
+  expect converted([(0.0, 0.0), (2e-300, -3e-300)], scale: 1e300) == expected
+}
