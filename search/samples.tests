@@ -30,6 +30,23 @@ test "a change that's too large is refused" {
   expect converted([(0.0, 9e18), (1.0, -9e18)]) fails :total_too_large(0)
 }
 
+test "a total over several samples that's too large is refused, as a search would refuse it" {
+  expect converted([(-9e18, 0.0), (0.0, 0.0), (9e18, 0.0)]) fails :total_too_large(1)
+  sign = each(1.0, -1.0)
+  pairs = [(0.0, 0.0), (1.0, sign * 9e18), (2.0, 0.0), (3.0, sign * -9e18)]
+  expect converted(pairs) fails :total_too_large(2)
+}
+
+test "a total may reach the largest Int in either direction, and no further" {
+  least = F64(Int.min_value())
+  most = Int.max_value()
+  expect converted([(least, least), (-1.0, -1.0)]) == [Item { amount: most, width: most }]
+  expect converted([(0.0, -1.0), (1.0, least)]) == [Item { amount: -most, width: 1 }]
+  expect converted([(least, 0.0), (0.0, 0.0)]) fails :total_too_large(0)
+  expect converted([(0.0, least), (1.0, 0.0)]) fails :total_too_large(0)
+  expect converted([(0.0, 0.0), (1.0, least)]) fails :total_too_large(0)
+}
+
 test "a scale has to be positive and finite, whatever the samples are" {
   scale = each(0.0, -0.0, -1.0, -1e-300, 0.0 / 0.0, F64.infinity(), -F64.infinity())
   expect converted([(2.0, 0.0), (1.0, 5.0)], scale) fails :scale_out_of_range
