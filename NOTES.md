@@ -3,7 +3,7 @@
 ## Open questions about the spec
 - **Are fractional amounts and widths wanted?** The spec only says how whole numbers compare. Items
   are whole numbers here, so every comparison is exact. Fractional samples are rounded first, to
-  units that the caller chooses.
+  units that the caller chooses. A half goes away from 0, so a descent rounds as a climb does.
 - **May the scale for samples be 0 or less?** No, it's refused. A negative one would turn each climb
   into a descent. If your positions fall, reverse the samples or negate the positions.
 - **Is a barrier a place between two items, or an item?** The spec doesn't say, so it can be either.

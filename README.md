@@ -58,6 +58,8 @@ took at most 1.2 s to pick until nothing was left. test/large.stet has those run
   height gained. If you have a rate, multiply it by the width.
 - A `Stretch` is the items `start..end`, without `end`, and their total `amount` and `width`. Its
   `average()` is a rounded float, and `a.is_denser_than(b)` compares exactly.
+- `items_between` rounds each position and level to the nearest whole number, and a half goes away
+  from 0. It multiplies by `scale` first, in floats, so 0.145 at a scale of 100 is just under 14.5.
 - A stretch is made of whole items, and at least one. It may be exactly as wide as either limit.
 - A tie goes to the stretch that starts first, and then to the shorter one.
 

@@ -120,9 +120,9 @@ pub fn top(
 }
 
 // Makes item i from the change between samples i and i + 1, so a stretch runs from sample `start`
-// to sample `end`. Positions and levels are multiplied by `scale` and rounded, so a scale of 1000
-// turns meters into millimeters. The scale has to be positive, and the rounded positions have to
-// rise.
+// to sample `end`. Positions and levels are multiplied by `scale`, so a scale of 1000 turns meters
+// into millimeters. Each is then rounded to the nearest whole number, and a half goes away from 0.
+// The scale has to be positive, and the rounded positions have to rise.
 pub fn items_between(samples: [Sample], scale: F64) -> List<Item> fails Problem {
   sampling.items_between(samples, scale)
 }

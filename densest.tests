@@ -255,3 +255,43 @@ test "each further stretch is the best that the earlier ones left" (seed: Int) {
     expect top(items, min_width, 3, options) == expected.first_items(3)
   }
 }
+
+type Conversion = made(List<Item>) | refused(Problem)
+
+fn conversion_of(convert: fn() -> List<Item> fails Problem) -> Conversion {
+  :made(convert() catch problem { return :refused(problem) })
+}
+
+fn converts_as_model_does(samples: [Sample], scale: F64) -> Bool {
+  conversion_of(() => items_between(samples, scale))
+    == conversion_of(() => model.items_between(samples, scale))
+}
+
+test "a ride's samples make the model's items" (seed: Int) {
+  var rng = random.new(seed)
+  for scale in [0.25, 1.0, 3.0, 10.0, 1000.0] {
+    // Eighths often make halves. Positions are far enough apart to rise at each of these scales.
+    samples = List.filled_by(rng.below(40), index => Sample {
+      position: F64(80 * (index - 20) + rng.below(40)) / 8.0,
+      level: F64(rng.between(-400, 400)) / 8.0,
+    })
+
+    expect items_between(samples, scale) == model.items_between(samples, scale)
+  }
+}
+
+test "any samples and scale make the model's items or its problem" (
+  samples: List<Sample>,
+  scale: F64,
+) {
+  expect converts_as_model_does(samples, scale)
+}
+
+test "every three odd samples make the model's items or its problem" {
+  numbers = [F64(Int.min_value()), -5e18, -0.5, 0.0, 0.4, 5e18, -F64(Int.min_value()), 0.0 / 0.0]
+  kinds = numbers.flat_map(position => numbers.map(level => Sample { position, level }))
+  first = kinds[each(0..kinds.size)]
+  for second in kinds {
+    for third in kinds { expect converts_as_model_does([first, second, third], 1.0) }
+  }
+}

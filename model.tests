@@ -1,6 +1,6 @@
 // A slow, plain version of the package, written from the spec's words. It uses none of its code.
 
-import ./densest { Item, Options, Problem, Stretch }
+import ./densest { Item, Options, Problem, Sample, Stretch }
 
 // Checks every stretch in order, and keeps the first that has the best average.
 pub fn best(items: [Item], min_width: Int, options: Options) -> Stretch? {
@@ -54,6 +54,36 @@ pub fn problems(items: [Item], options: Options) -> List<Problem> {
   }
 
   found
+}
+
+// Rounds each sample in turn, and compares it with every earlier one.
+pub fn items_between(samples: [Sample], scale: F64) -> List<Item> fails Problem {
+  if scale.is_nan() or scale <= 0.0 or scale > F64.max_value() { fail :scale_out_of_range }
+  var positions = List<Int>(), levels = List<Int>()
+  for index, sample in samples {
+    position = nearest(sample.position * scale) else fail :sample_out_of_range(index)
+    level = nearest(sample.level * scale) else fail :sample_out_of_range(index)
+    if positions.any(earlier => earlier >= position) { fail :width_not_positive(index - 1) }
+    if positions.any(earlier => is_too_large(i128(position) - earlier))
+        or levels.any(earlier => is_too_large(i128(level) - earlier)) {
+      fail :total_too_large(index - 1)
+    }
+
+    positions.push(position)
+    levels.push(level)
+  }
+
+  List.filled_by(max(samples.size - 1, 0), index => Item {
+    amount: levels[index + 1] - levels[index],
+    width: positions[index + 1] - positions[index],
+  })
+}
+
+// Drops the fraction, and goes one further from 0 if that was a half or more.
+fn nearest(number: F64) -> Int? {
+  whole = try number.to_int()
+  fraction = number - F64(whole)
+  if fraction >= 0.5 { whole + 1 } else if fraction <= -0.5 { whole - 1 } else { whole }
 }
 
 fn is_too_large(total: i128) -> Bool { total > Int.max_value() or -total > Int.max_value() }

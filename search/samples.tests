@@ -8,6 +8,30 @@ test "each item is the change from one sample to the next" {
   expect converted([]).is_empty() and converted([(1.0, 1.0)]).is_empty()
 }
 
+// What a number is rounded to, as a position and as a level.
+fn rounding_of(number: F64) -> (Int, Int) {
+  item = converted([(-100.0, 0.0), (number, number)])[0]
+  (item.width - 100, item.amount)
+}
+
+test rounding_of {
+  2.4                 => (2, 2)
+  2.6                 => (3, 3)
+  -2.4                => (-2, -2)
+  -2.6                => (-3, -3)
+  0.49999999999999994 => (0, 0)
+
+  // A half goes away from 0.
+  0.5                 => (1, 1)
+  2.5                 => (3, 3)
+  -0.5                => (-1, -1)
+  -2.5                => (-3, -3)
+}
+
+test "it's the float product that's rounded, which can fall just short of a half" {
+  expect converted([(0.0, 0.0), (0.125, 0.145)], scale: 100.0) == [Item { amount: 14, width: 13 }]
+}
+
 test "rises that are each too small to count still add up" {
   items = converted(List.filled_by(101, index => (F64(index), 0.3 * F64(index))))
   expect items.sum(item => item.amount) == 30
