@@ -5,6 +5,7 @@ pub module
 must not panic
 
 import ./rules { is_best, is_best_left, is_first_problem, is_valid_input }
+import ./sample_rules { are_items_between, are_valid_samples, is_first_sample_problem }
 import ./search/barriers { sections_between }
 import ./search/input
 import ./search/picks
@@ -19,7 +20,7 @@ pub type Goal = input.Goal
 pub type Item = input.Item
 pub type Options = input.Options
 pub type Problem = input.Problem
-pub type Sample = sampling.Sample
+pub type Sample = input.Sample
 pub type Stretch = stretch.Stretch
 
 // Returns the permitted stretch with the best average, or none if no stretch is permitted. A tie
@@ -124,5 +125,10 @@ pub fn top(
 // into millimeters. Each is then rounded to the nearest whole number, and a half goes away from 0.
 // The scale has to be positive, and the rounded positions have to rise.
 pub fn items_between(samples: [Sample], scale: F64) -> List<Item> fails Problem {
+  claim terminates
+  claim succeeds == are_valid_samples(samples, scale)
+  claim if fails problem { is_first_sample_problem(samples, scale, problem) }
+  claim if succeeds { are_items_between(samples, scale, result) }
+
   sampling.items_between(samples, scale)
 }

@@ -4,6 +4,9 @@
 // has to be positive.
 pub data Item { amount: Int, width: Int }
 
+// A level, such as a height or a meter's reading, at a position, such as a distance or a time.
+pub data Sample { position: F64, level: F64 }
+
 // `:before(i)` stands between items i - 1 and i, so a stretch may have either but not both.
 // `:item(i)` keeps item i out of every stretch.
 pub type Barrier = before(Int) | item(Int)

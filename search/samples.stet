@@ -1,24 +1,46 @@
 // Turns measurements into whole-number items.
 
-import ./input { Item, Problem }
-
-// A level, such as a height or a meter's reading, at a position, such as a distance or a time.
-pub data Sample { position: F64, level: F64 }
+import ../sample_rules {
+  are_items_between, are_valid_before, are_valid_samples, is_change_at, is_first_sample_problem,
+  level_at, position_at,
+}
+import ./input { Item, Problem, Sample }
 
 // The samples are rounded, and not their differences, so errors don't add up along a stretch.
 pub fn items_between(samples: [Sample], scale: F64) -> List<Item> fails Problem {
+  claim succeeds == are_valid_samples(samples, scale)
+  claim if fails problem { is_first_sample_problem(samples, scale, problem) }
+  claim if succeeds { are_items_between(samples, scale, result) }
+
   // A negative scale would turn each climb into a descent, and let falling positions through.
   if not (scale > 0.0 and scale.is_finite()) { fail :scale_out_of_range }
 
   var items = List<Item>()
   if samples.is_empty() { return items }
-  first = samples[0].rounded(scale) else fail :sample_out_of_range(0)
+  first = rounded(samples[0], scale) else fail :sample_out_of_range(0)
   var last = first, lowest = first.level, highest = first.level
+  spec var lowest_at = 0
+  spec var highest_at = 0
   for index in 1..samples.size {
-    next = samples[index].rounded(scale) else fail :sample_out_of_range(index)
+    invariant are_valid_before(samples, scale, index) and items.size == index - 1
+    invariant every at, item in items { is_change_at(samples, scale, at, item) }
+    invariant last.position == position_at(samples, scale, index - 1)
+    invariant last.level == level_at(samples, scale, index - 1)
+    invariant every at in 0..index {
+      first.position <= position_at(samples, scale, at)
+        and lowest <= level_at(samples, scale, at) <= highest
+    }
+
+    invariant 0 <= lowest_at < index and level_at(samples, scale, lowest_at) == lowest
+    invariant 0 <= highest_at < index and level_at(samples, scale, highest_at) == highest
+    invariant highest - lowest <= Int.max_value()
+
+    next = rounded(samples[index], scale) else fail :sample_out_of_range(index)
     if next.position <= last.position { fail :width_not_positive(index - 1) }
 
     // No stretch is wider than the whole, or has more of an amount than the range of the levels.
+    spec lowest_at = if next.level < lowest { index } else { lowest_at }
+    spec highest_at = if next.level > highest { index } else { highest_at }
     lowest = min(lowest, next.level)
     highest = max(highest, next.level)
     if max(i128(next.position) - first.position, i128(highest) - lowest) > Int.max_value() {
@@ -35,9 +57,9 @@ pub fn items_between(samples: [Sample], scale: F64) -> List<Item> fails Problem 
 // A sample in whole units.
 type Rounded { position: Int, level: Int }
 
-fn Sample.rounded(self, scale: F64) -> Rounded? {
+fn rounded(sample: Sample, scale: F64) -> Rounded? {
   Rounded {
-    position: try (@position * scale).round().to_int(),
-    level: try (@level * scale).round().to_int(),
+    position: try (sample.position * scale).round().to_int(),
+    level: try (sample.level * scale).round().to_int(),
   }
 }
