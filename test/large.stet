@@ -1,16 +1,16 @@
 // Runs each search on a million items, in shapes that would make a simpler one take quadratic time.
-// It checks that the searches agree, and prints how long each took.
+// It checks that the searches agree, and prints how long each took. growth.sh uses its shapes too.
 
-import densest { Item, Options }
+import densest { Item, Options, Sample }
 import random
 
 const item_count = 1_000_000
 
 type Shape = noise | flat | rising | falling
 
-fn Shape.items(self) -> List<Item> {
+fn Shape.items(self, count: Size) -> List<Item> {
   var rng = random.new(1)
-  List.filled_by(item_count, index => {
+  List.filled_by(count, index => {
     width = rng.between(1, 9)
     amount = match self {
       :noise => rng.between(-1000, 1000)
@@ -44,9 +44,33 @@ fn run(shape: Shape, items: [Item], min_width: Int, max_width: Int?) {
   Console.print("{shape}, {limits}: {times}, 4 widths {(finished - after_top).ms()} ms")
 }
 
+// Makes the items again, from samples of their running totals.
+fn convert(shape: Shape, items: [Item]) {
+  samples = samples_of(items)
+  started = Clock.monotonic()
+  made = densest.items_between(samples, 10.0)
+  finished = Clock.monotonic()
+
+  if made != items { panic("the samples made other items") }
+  Console.print("{shape}: items_between {(finished - started).ms()} ms")
+}
+
+// These are in tens, so a scale of 10 gives the items back.
+fn samples_of(items: [Item]) -> List<Sample> {
+  var samples: List<Sample> = [Sample { position: 0.0, level: 0.0 }], position = 0, level = 0
+  for item in items {
+    position += item.width
+    level += item.amount
+    samples.push(Sample { position: F64(position) / 10.0, level: F64(level) / 10.0 })
+  }
+
+  samples
+}
+
 fn main() {
   for shape in Shape.all {
-    items = shape.items()
+    items = shape.items(item_count)
+    convert(shape, items)
     for min_width in [1, 100, 100_000] {
       run(shape, items, min_width, max_width: none)
       run(shape, items, min_width, max_width: min_width * 3 / 2)
