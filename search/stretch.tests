@@ -6,6 +6,18 @@ test "averages that are the same as floats are still told apart" {
   expect beats(higher, lower) and not beats(lower, higher)
 }
 
+fn average_of(amount: Int, width: Int) -> F64 {
+  Stretch { start: 3, end: 5, amount, width }.average()
+}
+
+test "the average is the amount for each unit of width, to a float's full precision" {
+  expect average_of(7, 2) == 3.5
+  expect average_of(-1, 3) == -0.3333333333333333
+  expect average_of(0, 9) == 0.0
+  expect average_of((1 << 53) - 1, 1) == 9007199254740991.0
+  expect average_of(-Int.max_value(), Int.max_value()) == -1.0
+}
+
 test "a tie goes to the earlier start, and then to the earlier end" {
   short = Stretch { start: 0, end: 1, amount: 1, width: 2 }
   long = Stretch { start: 0, end: 3, amount: 3, width: 6 }
