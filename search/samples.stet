@@ -22,8 +22,11 @@ pub fn items_between(samples: [Sample], scale: F64) -> List<Item> fails Problem 
   spec var lowest_at = 0
   spec var highest_at = 0
   for index in 1..samples.size {
+    // The samples so far are valid, and have made the right items.
     invariant are_valid_before(samples, scale, index) and items.size == index - 1
     invariant every at, item in items { is_change_at(samples, scale, at, item) }
+
+    // The variables hold the last of those samples, and their extremes.
     invariant last.position == position_at(samples, scale, index - 1)
     invariant last.level == level_at(samples, scale, index - 1)
     invariant every at in 0..index {
