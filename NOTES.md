@@ -20,6 +20,8 @@
 4. Raising the minimum width never improves the best average.
 5. Further stretches never share an item, and each is the best that the earlier ones left.
 6. Bad input is refused with a reason that's true of it, and good input is never refused.
+7. Items that are made from samples are never refused by a search, and rounding errors don't add up
+   along a stretch.
 
 ## Other rules
 - A minimum width of 0 or less allows any stretch that isn't empty.

@@ -52,7 +52,7 @@ demo/main.stet is a longer example, which starts from fractional samples. Build 
 | `items_between(samples, scale)` | Items made from fractional `Sample { position, level }` values, which are multiplied by `scale` and rounded | O(n) |
 
 Barriers and minimum widths are also sorted. On a million items, `best` took under 0.1 s, and `top`
-took at most 1.2 s to pick until nothing was left. test/large.stet has those runs.
+took at most 1.3 s to pick until nothing was left. test/large.stet has those runs.
 
 - An `Item` has a whole `amount` and a positive whole `width`. The amount is a total, such as the
   height gained. If you have a rate, multiply it by the width.
@@ -77,12 +77,14 @@ and finite, and on a sample that isn't finite or is too large. Its rounded posit
 so first drop samples taken while standing still.
 
 If several things are wrong, a search names the first item at fault, and its width before a total
-that ends with it. If the items are valid, it names the first barrier in the list that's outside them.
+that ends with it. If the items are valid, it names the first barrier in the list that's outside
+them. `items_between` names the scale first, and then reads the samples in order. It checks each
+sample, and then the width and the totals of the item that ends there.
 
 ## What's proved
 
-These hold for every input to `best`, `top` and `best_for_each`. The claims are in densest.stet and
-proved.stet, and rules.stet defines their terms.
+The claims are in densest.stet and proved.stet. These hold for every input to `best`, `top` and
+`best_for_each`:
 
 - `best`, and each answer of `best_for_each`, is what a check of every permitted stretch would give,
   with averages compared exactly and ties settled as above. It's none only if nothing is permitted.
@@ -90,13 +92,37 @@ proved.stet, and rules.stet defines their terms.
 - Raising the minimum width never improves the best average.
 - Each pick of `top` is the best that shares no item with an earlier one. It returns no more than
   `count`, and fewer only if nothing is left.
-- A search fails exactly when its input has one of the problems above, and names the first of them,
+
+These hold for every input to `items_between`:
+
+- There's one item for each two neighboring samples, and it's the change between their rounded
+  values.
+- Rounding errors don't add up. A stretch's totals are the change between the rounded samples at its
+  two ends.
+- The items that it returns are valid for any search.
+
+And for all four calls:
+
+- A call fails exactly when its input has one of the problems above, and names the first of them,
   with the right index.
-- A search always ends and never panics, given enough memory.
+- A call always ends and never panics, given enough memory.
+
+### Where the proofs stop
+
+- The claims mean what rules.stet and sample_rules.stet define, and a mistake in a definition would
+  get past them. So the tests also compare all four calls with slow, plain versions in model.tests.
+- The claims round a sample as the code does, by Stet's `round` of its float product with the scale.
+  For a product of up to 10^12, the result is proved to be within 0.501 of it. Rounding beyond that,
+  and which way a half goes, are only tested.
+- The search is exact for the rounded items. Two stretches that were close before rounding may rank
+  the other way after it.
 
 ## What's only tested
 
-- What `items_between` and `average()` return, and which problem `items_between` names.
-- The running times are measured, and aren't proved.
+- What `average()` returns, the options' defaults, and the wording of each `Problem`.
+- The running times. test/growth.sh counts each call's work at two sizes, and fails if it grows much
+  faster than the table says. test/large.stet runs each call on a million items.
+- That the package works once another project has added it, and that the example above prints what
+  it says (test/added.sh).
 
-The tests also compare all three searches with a slow, plain version in model.tests.
+`stet prove --thorough` checks the proofs, and `stet test --thorough --scripts` runs all the tests.
