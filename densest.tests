@@ -256,6 +256,20 @@ test "each further stretch is the best that the earlier ones left" (seed: Int) {
   }
 }
 
+test "readings that are timed by the clock keep their widths at a fine scale" {
+  // A meter is read every 10 ms, in Unix time. The scale keeps six decimals of each reading.
+  samples = List.filled_by(6, index => Sample {
+    position: F64(1_799_000_000_000 + 10 * index),
+    level: 0.000_001 * F64(index * index),
+  })
+
+  items = items_between(samples, 1e6)
+  ten_ms = 10_000_000
+  expect items.map(item => item.width) == List.filled(5, ten_ms)
+  expect best(items, ten_ms, Options { max_width: ten_ms })
+    == Stretch { start: 4, end: 5, amount: 9, width: ten_ms }
+}
+
 type Conversion = made(List<Item>) | refused(Problem)
 
 fn conversion_of(convert: fn() -> List<Item> fails Problem) -> Conversion {
