@@ -294,6 +294,37 @@ test "a ride's samples make the model's items" (seed: Int) {
   }
 }
 
+test "whole samples at a whole scale lose nothing, however large they are" (seed: Int) {
+  var rng = random.new(seed)
+  for bits in 1..=53 {
+    scale = rng.between(1, 1 << min(61 - bits, 53))
+    positions = [rng.between(-(1 << bits), 0), rng.between(1, 1 << bits)]
+    levels = List.filled_by(2, _ => rng.between(-(1 << bits), 1 << bits))
+    samples =
+      List.filled_by(2, at => Sample { position: F64(positions[at]), level: F64(levels[at]) })
+    expect items_between(samples, F64(scale)) == [
+      Item {
+        amount: (levels[1] - levels[0]) * scale,
+        width: (positions[1] - positions[0]) * scale,
+      },
+    ]
+  }
+}
+
+test "a product of any size is rounded as the model rounds it" (seed: Int) {
+  var rng = random.new(seed)
+  for bits in 0..=66 {
+    // A scale with few digits often makes halves.
+    for scale in [1.5, 2.5, 0.1, 1e6, (1.0 + rng.float()).ldexp(rng.between(-900, 900))] {
+      number = (1.0 + rng.float()).ldexp(bits) / scale
+      for level in [number, -number] {
+        samples = [Sample { position: 0.0, level: 0.0 }, Sample { position: number, level }]
+        expect converts_as_model_does(samples, scale)
+      }
+    }
+  }
+}
+
 test "any samples and scale make the model's items or its problem" (
   samples: List<Sample>,
   scale: F64,

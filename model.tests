@@ -1,5 +1,6 @@
 // A slow, plain version of the package, written from the spec's words. It uses none of its code.
 
+import big { Integer }
 import ./densest { Item, Options, Problem, Sample, Stretch }
 
 // Checks every stretch in order, and keeps the first that has the best average.
@@ -61,8 +62,8 @@ pub fn items_between(samples: [Sample], scale: F64) -> List<Item> fails Problem 
   if scale.is_nan() or scale <= 0.0 or scale > F64.max_value() { fail :scale_out_of_range }
   var positions = List<Int>(), levels = List<Int>()
   for index, sample in samples {
-    position = nearest(sample.position * scale) else fail :sample_out_of_range(index)
-    level = nearest(sample.level * scale) else fail :sample_out_of_range(index)
+    position = nearest(sample.position, scale) else fail :sample_out_of_range(index)
+    level = nearest(sample.level, scale) else fail :sample_out_of_range(index)
     if positions.any(earlier => earlier >= position) { fail :width_not_positive(index - 1) }
     if positions.any(earlier => is_too_large(i128(position) - earlier))
         or levels.any(earlier => is_too_large(i128(level) - earlier)) {
@@ -79,11 +80,24 @@ pub fn items_between(samples: [Sample], scale: F64) -> List<Item> fails Problem 
   })
 }
 
-// Drops the fraction, and goes one further from 0 if that was a half or more.
-fn nearest(number: F64) -> Int? {
-  whole = try number.to_int()
-  fraction = number - F64(whole)
-  if fraction >= 0.5 { whole + 1 } else if fraction <= -0.5 { whole - 1 } else { whole }
+// The whole number that's nearest to the true product. A product that's a half in floats counts as
+// one, as 0.15 * 10 does, and goes away from 0.
+fn nearest(number: F64, scale: F64) -> Int? {
+  product = number * scale
+  whole = try product.to_int()
+  if product - F64(whole) == 0.5 { return whole + 1 }
+  if product - F64(whole) == -0.5 { return whole - 1 }
+
+  (number_top, number_bottom) = fraction_of(number)
+  (scale_top, scale_bottom) = fraction_of(scale)
+  (try number_top.mul(scale_top).div_rounded(number_bottom.mul(scale_bottom), :half_up)).to_int()
+}
+
+// A finite float's exact value, as a numerator and a denominator.
+fn fraction_of(number: F64) -> (Integer, Integer) {
+  (digits, exponent) = number.frexp()
+  top = Integer.from_float(digits.ldexp(53)) else panic("the number is finite")
+  (top.shl(max(exponent - 53, 0)), Integer.from_int(1).shl(max(53 - exponent, 0)))
 }
 
 fn is_too_large(total: i128) -> Bool { total > Int.max_value() or -total > Int.max_value() }
