@@ -22,6 +22,7 @@
 6. Bad input is refused with a reason that's true of it, and good input is never refused.
 7. Items that are made from samples are never refused by a search, and rounding errors don't add up
    along a stretch.
+8. Whole samples at a whole scale lose nothing to rounding.
 
 ## Other rules
 - A minimum width of 0 or less allows any stretch that isn't empty.
@@ -32,3 +33,5 @@
 - An item that a barrier rules out still has to be valid, and the limit on totals counts runs that
   cross barriers too.
 - Fewer than two samples make no items. The scale, and a lone sample, are checked even then.
+- A sample's product with the scale counts as a half if it's one in floats, as 0.15 at a scale of 10
+  is. It's too large if it doesn't fit in an Int, either exactly or as a float.

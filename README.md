@@ -58,8 +58,9 @@ took at most 1.3 s to pick until nothing was left. test/large.stet has those run
   height gained. If you have a rate, multiply it by the width.
 - A `Stretch` is the items `start..end`, without `end`, and their total `amount` and `width`. Its
   `average()` is a rounded float, and `a.is_denser_than(b)` compares exactly.
-- `items_between` rounds each position and level to the nearest whole number, and a half goes away
-  from 0. It multiplies by `scale` first, in floats, so 0.145 at a scale of 100 is just under 14.5.
+- `items_between` multiplies each position and level by `scale`, and rounds to the nearest whole
+  number. A half goes away from 0. Whole samples at a whole scale lose nothing. Most decimals
+  aren't exact as floats, so 0.145 at a scale of 100 is just under 14.5.
 - A stretch is made of whole items, and at least one. It may be exactly as wide as either limit.
 - A tie goes to the stretch that starts first, and then to the shorter one.
 
@@ -111,9 +112,9 @@ And for all four calls:
 
 - The claims mean what rules.stet and sample_rules.stet define, and a mistake in a definition would
   get past them. So the tests also compare all four calls with slow, plain versions in model.tests.
-- The claims round a sample as the code does, by Stet's `round` of its float product with the scale.
-  For a product of up to 10^12, the result is proved to be within 0.501 of it. Rounding beyond that,
-  and which way a half goes, are only tested.
+- The claims round a sample by the same formula as the code. If its product with the scale is at
+  most 10^12, the result is proved to be within 0.501 of that. Rounding beyond that, and which way a
+  half goes, are only tested, against exact arithmetic.
 - The search is exact for the rounded items. Two stretches that were close before rounding may rank
   the other way after it.
 

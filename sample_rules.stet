@@ -3,8 +3,16 @@
 
 import ./search/input { Item, Problem, Sample }
 
-// A measurement in whole units, or none if that isn't an Int.
-pub spec fn units_of(number: F64, scale: F64) -> Int? { (number * scale).round().to_int() }
+// A measurement in whole units, or none if that isn't an Int. A product of 2^52 or more gets back
+// what it lost by being a float.
+pub spec fn units_of(number: F64, scale: F64) -> Int? {
+  product = number * scale
+  whole = try product.round().to_int()
+  if product.abs() < F64(1 << 52) { return whole }
+  lost = number.mul_add(scale, -product)
+  correction = if product > 0.0 { lost.round_half_ceiling() } else { -(-lost).round_half_ceiling() }
+  whole.checked_add(try correction.to_int())
+}
 
 pub spec fn position_at(samples: [Sample], scale: F64, at: Int) -> Int {
   if 0 <= at < samples.size { units_of(samples[at].position, scale) else 0 } else { 0 }

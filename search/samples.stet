@@ -61,8 +61,21 @@ pub fn items_between(samples: [Sample], scale: F64) -> List<Item> fails Problem 
 type Rounded { position: Int, level: Int }
 
 fn rounded(sample: Sample, scale: F64) -> Rounded? {
-  Rounded {
-    position: try (sample.position * scale).round().to_int(),
-    level: try (sample.level * scale).round().to_int(),
-  }
+  Rounded { position: try scaled(sample.position, scale), level: try scaled(sample.level, scale) }
+}
+
+// From here up, a float has no room for a half, and then it starts to skip whole numbers.
+const coarse = F64(1 << 52)
+
+fn scaled(number: F64, scale: F64) -> Int? {
+  product = number * scale
+  whole = try product.round().to_int()
+  if product.abs() < coarse { return whole }
+
+  // `mul_add` only rounds at the end, so this is exactly what the product lost.
+  lost = number.mul_add(scale, -product)
+
+  // A half goes in the product's direction, whichever sign `lost` has.
+  correction = if product > 0.0 { lost.round_half_ceiling() } else { -(-lost).round_half_ceiling() }
+  whole.checked_add(try correction.to_int())
 }

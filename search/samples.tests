@@ -32,6 +32,24 @@ test "it's the float product that's rounded, which can fall just short of a half
   expect converted([(0.0, 0.0), (0.125, 0.145)], scale: 100.0) == [Item { amount: 14, width: 13 }]
 }
 
+test "a product that's a half in floats counts as one" {
+  expect converted([(0.0, 0.0), (0.15, -0.15)], scale: 10.0) == [Item { amount: -2, width: 2 }]
+}
+
+test "a half still goes away from 0 where a float has no room for it" {
+  // As floats, one of these products is rounded up, and the other down.
+  odd = (1 << 52) + each(1, 3)
+  units = (3 * odd + 1) / 2
+  expect converted([(0.0, 0.0), (F64(odd), F64(-odd))], scale: 1.5)
+    == [Item { amount: -units, width: units }]
+}
+
+test "a product is too large if it doesn't fit in an Int, either as a float or exactly" {
+  // The first product is 2^63 - 1 and the second is -2^63 - 1. As floats, they're 2^63 and -2^63.
+  expect converted([(0.0, 60_247_241_209.0)], scale: 153_092_023.0) fails :sample_out_of_range(0)
+  expect converted([(0.0, -77_158_673_929.0)], scale: 119_537_721.0) fails :sample_out_of_range(0)
+}
+
 test "rises that are each too small to count still add up" {
   items = converted(List.filled_by(101, index => (F64(index), 0.3 * F64(index))))
   expect items.sum(item => item.amount) == 30
