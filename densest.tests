@@ -120,6 +120,13 @@ test "many minimum widths are answered in the order that they were given" {
   expect answers.map(place) == [(1, 5), (1, 2), none, (1, 4), (1, 4), (1, 2)]
 }
 
+test "a wider answer that ties doesn't show a better average" {
+  // A steady 3 for each nanosecond, over about 404 days.
+  rest = 34_872_763_532_898_552
+  answers = best_for_each(items_of([(3, 1), (3 * rest, rest)]), [1, 2])
+  expect answers.map(answer => answer?.average()) == [3.0, 3.0]
+}
+
 test "bad input is refused even if nothing is asked for" {
   expect best_for_each(unit_items([1]), []).is_empty()
   expect best_for_each(items_of([(1, 0)]), []) fails :width_not_positive(0)
