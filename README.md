@@ -57,7 +57,7 @@ took at most 1.3 s to pick until nothing was left. test/large.stet has those run
 - An `Item` has a whole `amount` and a positive whole `width`. The amount is a total, such as the
   height gained. If you have a rate, multiply it by the width.
 - A `Stretch` is the items `start..end`, without `end`, and their total `amount` and `width`. Its
-  `average()` is a rounded float, and `a.is_denser_than(b)` compares exactly.
+  `average()` is the nearest float, and `a.is_denser_than(b)` compares exactly.
 - `items_between` multiplies each position and level by `scale`, and rounds to the nearest whole
   number. A half goes away from 0. Whole samples at a whole scale lose nothing. Most decimals
   aren't exact as floats, so 0.145 at a scale of 100 is just under 14.5.

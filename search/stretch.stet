@@ -1,5 +1,6 @@
 // A run of consecutive items, and the order in which such runs rank.
 
+import big { Integer }
 import ./proofs/density { density, density_keeps_order }
 
 // The indexes `start..end`, which leaves out `end`.
@@ -8,8 +9,13 @@ pub data Span { start: Size, end: Size }
 // The items `start..end`, which leaves out `end`, with their total amount and total width.
 pub data Stretch { start: Size, end: Size, amount: Int, width: Int }
 
-// The amount for each unit of width. It's rounded, so compare with `is_denser_than` instead.
-pub fn Stretch.average(self) -> F64 { F64(@amount) / F64(@width) }
+// The amount for each unit of width, as the nearest float. A denser stretch never has a lower one,
+// but may have the same, so compare with `is_denser_than` instead.
+pub fn Stretch.average(self) -> F64 {
+  // Making each total a float first would round a large one, and could put averages out of order.
+  // This is only none for a width of 0, which no search returns.
+  Integer.from_int(@amount).divide_to_float(Integer.from_int(@width)) else F64(@amount) / 0.0
+}
 
 // Whether this stretch has the higher average, compared exactly.
 pub fn Stretch.is_denser_than(self, other: Stretch) -> Bool {
