@@ -16,6 +16,11 @@ tries() {
   for shape in noise flat rising falling; do
     items="n = each($small, $large); items = Shape.$shape.items(n)"
     echo "$items; _ = densest.items_between(samples_of(items), 10.0)"
+
+    # Here it's the minimum widths that grow, out of order, while the items stay few.
+    widths="List.filled_by(n, i => i * 7919 % n)"
+    echo "$items; _ = densest.best_for_each(items[..20], $widths)"
+
     for min in 1 "n / 4"; do
       for options in \
         "Options {}" \
