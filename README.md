@@ -51,8 +51,9 @@ demo/main.stet is a longer example, which starts from fractional samples. Build 
 | `best_for_each(items, min_widths, options)` | What `best` gives for each minimum width, in the order given | At most O(n) for each |
 | `items_between(samples, scale)` | Items made from fractional `Sample { position, level }` values, which are multiplied by `scale` and rounded | O(n) |
 
-Barriers and minimum widths are also sorted. On a million items, `best` took under 0.1 s, and `top`
-took at most 1.3 s to pick until nothing was left. test/large.stet has those runs.
+Add the time to sort the barriers and the minimum widths. On a million items, `best` took under
+0.1 s, and `top` took at most 1.3 s to pick until nothing was left. test/large.stet has those runs.
+Asking `best_for_each` for every width can take quadratic time, such as 5 s for 36,000 items.
 
 - An `Item` has a whole `amount` and a positive whole `width`. The amount is a total, such as the
   height gained. If you have a rate, multiply it by the width.
@@ -61,6 +62,8 @@ took at most 1.3 s to pick until nothing was left. test/large.stet has those run
 - `items_between` multiplies each position and level by `scale`, and rounds to the nearest whole
   number. A half goes away from 0. Whole samples at a whole scale lose nothing. Most decimals
   aren't exact as floats, so 0.145 at a scale of 100 is just under 14.5.
+- The items that it makes are in scaled units, so multiply your width limits by `scale` too. With
+  samples in miles and a scale of 1000, two miles is a `min_width` of 2000.
 - A stretch is made of whole items, and at least one. It may be exactly as wide as either limit.
 - A tie goes to the stretch that starts first, and then to the shorter one.
 
@@ -75,7 +78,7 @@ The options can be left out:
 A call fails with a `Problem` if a width isn't positive, a barrier is outside the items, or any run
 of items has a total beyond ±(2^63 - 1). `items_between` also fails on a scale that isn't positive
 and finite, and on a sample that isn't finite or is too large. Its rounded positions have to rise,
-so first drop samples taken while standing still.
+so first drop any sample that rounds to the same position as the one before, as when standing still.
 
 If several things are wrong, a search names the first item at fault, and its width before a total
 that ends with it. If the items are valid, it names the first barrier in the list that's outside
@@ -115,12 +118,13 @@ And for all four calls:
 - The claims round a sample by the same formula as the code. If its product with the scale is at
   most 10^12, the result is proved to be within 0.501 of that. Rounding beyond that, and which way a
   half goes, are only tested, against exact arithmetic.
-- The search is exact for the rounded items. Two stretches that were close before rounding may rank
-  the other way after it.
+- The search is exact for the rounded items, and not for the samples. Rounding may reorder two
+  stretches, or move one across a width limit, so choose a scale that keeps the digits that matter.
 
 ## What's only tested
 
-- What `average()` returns, the options' defaults, and the wording of each `Problem`.
+- What `average()` returns, and that a denser stretch never has a lower one.
+- The options' defaults, and the wording of each `Problem`.
 - The running times. test/growth.sh counts each call's work at two sizes, and fails if it grows much
   faster than the table says. test/large.stet runs each call on a million items.
 - That the package works once another project has added it, and that the example above prints what
