@@ -1,0 +1,21 @@
+// What a caller passes in to search a ride, and why it may be refused.
+
+// Each Int is an index in the caller's list of samples.
+pub type RideProblem =
+  | scale_out_of_range
+  | sample_out_of_range(Int)
+  | position_falls(Int)
+  | scale_too_coarse(Int)
+  | total_too_large(Int)
+
+pub RideProblem is Shown {
+  fn text(self) -> LogLine {
+    match self {
+      :scale_out_of_range => "the scale isn't a positive, finite number"
+      :sample_out_of_range(index) => "sample {index} is infinite, or too large for the scale"
+      :position_falls(index) => "the position falls at sample {index}"
+      :scale_too_coarse(index) => "the scale is too coarse to show that sample {index} has moved"
+      :total_too_large(index) => "a total that ends with sample {index} doesn't fit in 64 bits"
+    }
+  }
+}

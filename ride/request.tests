@@ -1,0 +1,9 @@
+fn text_of(problem: RideProblem) -> Text { "{problem}" }
+
+test text_of {
+  :scale_out_of_range     => "the scale isn't a positive, finite number"
+  :sample_out_of_range(4) => "sample 4 is infinite, or too large for the scale"
+  :position_falls(4)      => "the position falls at sample 4"
+  :scale_too_coarse(4)    => "the scale is too coarse to show that sample 4 has moved"
+  :total_too_large(4)     => "a total that ends with sample 4 doesn't fit in 64 bits"
+}
