@@ -4,6 +4,10 @@ pub module
 
 must not panic
 
+import ./ride/answer as ride_answer
+import ./ride/limits as ride_limits { min_width_in_units, options_in_units }
+import ./ride/request
+import ./ride/steps as ride_steps { steps_of }
 import ./rules { is_best, is_best_left, is_first_problem, is_valid_input }
 import ./sample_rules { are_items_between, are_valid_samples, is_first_sample_problem }
 import ./search/barriers { sections_between }
@@ -20,6 +24,9 @@ pub type Goal = input.Goal
 pub type Item = input.Item
 pub type Options = input.Options
 pub type Problem = input.Problem
+pub type RideOptions = request.RideOptions
+pub type RideProblem = request.RideProblem
+pub type RideStretch = ride_answer.RideStretch
 pub type Sample = input.Sample
 pub type Stretch = stretch.Stretch
 
@@ -131,4 +138,23 @@ pub fn items_between(samples: [Sample], scale: F64) -> List<Item> fails Problem 
   claim if succeeds { are_items_between(samples, scale, result) }
 
   sampling.items_between(samples, scale)
+}
+
+// Returns the best stretch of a ride as it was recorded, stops and missing samples included. Widths
+// and positions are in the samples' own units, and each is rounded as `items_between` would round a
+// sample. Ties go as in `best`.
+pub fn best_in_ride(
+  samples: [Sample],
+  scale: F64,
+  min_width: F64,
+  options: RideOptions = RideOptions {},
+) -> RideStretch? fails RideProblem {
+  steps = steps_of(samples, scale)
+  whole_min = min_width_in_units(min_width, scale)
+  whole_options = options_in_units(options, scale)
+  found = best(ride_steps.items_of(steps), whole_min, whole_options) catch _ {
+    panic("a ride's items are valid")
+  }
+
+  found.map(it => ride_answer.in_samples(it, steps, samples, scale))
 }

@@ -82,7 +82,7 @@ pub fn items_between(samples: [Sample], scale: F64) -> List<Item> fails Problem 
 
 // The whole number that's nearest to the true product. A product that's a half in floats counts as
 // one, as 0.15 * 10 does, and goes away from 0.
-fn nearest(number: F64, scale: F64) -> Int? {
+pub fn nearest(number: F64, scale: F64) -> Int? {
   product = number * scale
   whole = try product.to_int()
   if product - F64(whole) == 0.5 { return whole + 1 }
@@ -94,13 +94,13 @@ fn nearest(number: F64, scale: F64) -> Int? {
 }
 
 // A finite float's exact value, as a numerator and a denominator.
-fn fraction_of(number: F64) -> (Integer, Integer) {
+pub fn fraction_of(number: F64) -> (Integer, Integer) {
   (digits, exponent) = number.frexp()
   top = Integer.from_float(digits.ldexp(53)) else panic("the number is finite")
   (top.shl(max(exponent - 53, 0)), Integer.from_int(1).shl(max(53 - exponent, 0)))
 }
 
-fn is_too_large(total: i128) -> Bool { total > Int.max_value() or -total > Int.max_value() }
+pub fn is_too_large(total: i128) -> Bool { total > Int.max_value() or -total > Int.max_value() }
 
 pub fn improves_on(a: Stretch, b: Stretch, options: Options) -> Bool {
   match options.goal {

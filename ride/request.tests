@@ -6,4 +6,6 @@ test text_of {
   :position_falls(4)      => "the position falls at sample 4"
   :scale_too_coarse(4)    => "the scale is too coarse to show that sample 4 has moved"
   :total_too_large(4)     => "a total that ends with sample 4 doesn't fit in 64 bits"
+  :min_width_out_of_range => "a minimum width isn't finite, or is too large for the scale"
+  :max_width_out_of_range => "the maximum width isn't finite, or is too large for the scale"
 }

@@ -1,11 +1,16 @@
 // Reads a recording as the steps that move, which leaves out its stops and its missing samples.
 
-import ../search/input { Sample }
+import ../search/input { Item, Sample }
 import ../search/samples { scaled }
 import ./request { RideProblem }
 
 // A move from sample `first` to sample `last`. Its two positions and its amount are in whole units.
 pub data Step { first: Size, last: Size, from: Int, to: Int, amount: Int }
+
+// Makes item i from step i.
+pub fn items_of(steps: [Step]) -> List<Item> {
+  steps.map(step => Item { amount: step.amount, width: step.to - step.from })
+}
 
 // A sample that isn't missing, in whole units.
 type Reading { index: Size, position: Int, level: Int }

@@ -1,0 +1,160 @@
+import random
+import ./densest { Goal, RideOptions, RideProblem, RideStretch, Sample, best_in_ride }
+import ./ride_model
+
+const nan = 0.0 / 0.0
+
+fn samples_of(pairs: [(F64, F64)]) -> List<Sample> {
+  pairs.map(((position, level)) => Sample { position, level })
+}
+
+// Miles and feet, with stops at both ends and at mile 2.
+const ride = samples_of([
+  (0.0, 100.0),
+  (0.0, 104.0),
+  (1.0, 134.0),
+  (2.0, 194.0),
+  (2.0, 294.0),
+  (2.0, 290.0),
+  (3.0, 370.0),
+  (3.5, nan),
+  (4.5, 430.0),
+  (5.0, 425.0),
+  (6.5, 335.0),
+  (6.5, 300.0),
+])
+
+// The first and last samples, the amount and the width.
+fn summary(found: RideStretch?) -> (Int, Int, F64, F64)? {
+  found.map(it => (Int(it.first), Int(it.last), it.amount, it.width))
+}
+
+test "a stretch runs through a stop, without its drift" {
+  climb = best_in_ride(ride, 1000.0, 2.0)
+  expect climb == RideStretch {
+    first: 2,
+    last: 6,
+    from: 1.0,
+    to: 3.0,
+    amount: 140.0,
+    width: 2.0,
+    whole_amount: 140_000,
+    whole_width: 2000,
+  }
+
+  expect climb?.average() == 70.0
+  descent = best_in_ride(ride, 1000.0, 2.0, RideOptions { goal: :lowest })
+  expect summary(descent) == (8, 10, -95.0, 2.0)
+}
+
+test "width limits are in the samples' units, and are rounded as a sample is" {
+  options = RideOptions { max_width: each(2.5, 2.4996) }
+  expect summary(best_in_ride(ride, 1000.0, each(2.5, 2.5004), options)) == (5, 8, 140.0, 2.5)
+}
+
+test "an answer's positions are as given, and its totals are the rounded ones" {
+  found = best_in_ride(samples_of([(0.04, 0.0), (0.96, 1.26)]), 10.0, 1.0)
+  expect found?.from == 0.04 and found?.to == 0.96
+  expect summary(found) == (0, 1, 1.3, 1.0)
+}
+
+test "a sample at fault is named by its index in the caller's list" {
+  samples = samples_of([(0.0, 0.0), (1.0, nan), (2.0, 5.0), (1.5, 6.0)])
+  expect best_in_ride(samples, 1000.0, 0.0) fails :position_falls(3)
+}
+
+test "a recording that never moves has no stretch" {
+  expect best_in_ride(samples_of([(7.0, 1.0), (7.0, 9.0), (nan, 3.0)]), 1000.0, 0.0) is none
+}
+
+test "a scale that's too coarse is refused, where a finer one works" {
+  samples = samples_of([(0.0, 0.0), (0.0, 1.0), (0.4, 2.0), (1.0, 3.0)])
+  expect best_in_ride(samples, 1.0, 1.0) fails :scale_too_coarse(2)
+  expect summary(best_in_ride(samples, 10.0, 1.0)) == (1, 3, 2.0, 1.0)
+}
+
+test "a width that isn't finite or is too large is refused, even if there's nothing to search" {
+  bad = each(nan, F64.infinity(), -F64.infinity(), 1e16, -1e16)
+  samples = ride[..each(0, ride.size)]
+  expect best_in_ride(samples, 1000.0, bad) fails :min_width_out_of_range
+  expect best_in_ride(samples, 1000.0, 2.0, RideOptions {
+    max_width: bad,
+  }) fails :max_width_out_of_range
+}
+
+test "whole samples at a whole scale come back whole, however large they are" (seed: Int) {
+  var rng = random.new(seed)
+  for bits in 1..=53 {
+    scale = F64(rng.between(1, 1 << min(62 - bits, 53)))
+    size = F64(rng.between(1, 1 << bits))
+    found = best_in_ride(samples_of([(0.0, 0.0), (size, -size)]), scale, 0.0)
+    expect summary(found) == (0, 1, -size, size) and found?.average() == -1.0
+  }
+}
+
+data Case { samples: List<Sample>, scale: F64, min_width: F64, options: RideOptions }
+
+// A valid ride. Its positions and limits are in eighths, so they often meet exactly or make halves.
+fn Case.new(edit rng: random.Rng) -> Case {
+  var samples = List<Sample>(), position = F64(rng.between(-40, 8)) / 8.0
+  spread = [1, 3, 200][rng.below(3)]
+  for _ in 0..rng.below(30) {
+    if rng.chance(0.7) { position += F64(rng.between(2, 6)) / 8.0 }
+    level = F64(rng.between(-spread, spread)) / 8.0
+    samples.push(match rng.below(12) {
+      0 => Sample { position: nan, level }
+      1 => Sample { position: position - 9.0, level: nan }
+      else => Sample { position, level }
+    })
+  }
+
+  min_width = F64(rng.between(-1, 20)) / 8.0
+  var options = RideOptions { goal: if rng.chance(0.5) { :highest } else { :lowest } }
+  if rng.chance(0.5) {
+    options.max_width = min_width + F64(rng.between(-1, 16)) / 8.0
+  }
+
+  Case { samples, scale: [4.0, 4.7, 8.0, 1000.0, 3e16][rng.below(5)], min_width, options }
+}
+
+test "the best stretch matches a check of every permitted one" (seed: Int) {
+  var rng = random.new(seed)
+  for _ in 0..5 {
+    Case { samples, scale, min_width, options } = Case(edit rng)
+    expect best_in_ride(samples, scale, min_width, options)
+      == ride_model.best(samples, scale, min_width, options)
+  }
+}
+
+type Outcome = found(RideStretch?) | refused(RideProblem)
+
+fn outcome_of(search: fn() -> RideStretch? fails RideProblem) -> Outcome {
+  :found(search() catch problem { return :refused(problem) })
+}
+
+fn ends_as_model_does(samples: [Sample], scale: F64, min_width: F64, options: RideOptions) -> Bool {
+  outcome_of(() => best_in_ride(samples, scale, min_width, options))
+    == outcome_of(() => ride_model.best(samples, scale, min_width, options))
+}
+
+test "any input gives the model's stretch or its problem" (
+  samples: List<Sample>,
+  scale: F64,
+  min_width: F64,
+  options: RideOptions,
+) {
+  expect ends_as_model_does(samples, scale, min_width, options)
+  expect ends_as_model_does(ride, 1000.0, min_width, options)
+}
+
+test "every four odd samples give the model's stretch or its problem" {
+  positions = [-5e18, 0.0, 0.4, 5e18]
+  kinds = positions.flat_map(position => [-5e18, 5e18].map(level => Sample { position, level }))
+    + samples_of([(1.0, 0.0), (1.0, nan), (1.0, F64.infinity())])
+  options = RideOptions { goal: each(Goal.all) }
+  first = kinds[each(0..kinds.size)]
+  for code in 0..kinds.size.pow(3) {
+    rest = List.filled_by(3, index => kinds[code / kinds.size.pow(index) % kinds.size])
+    expect ends_as_model_does([first] + rest, 1.0, 0.0, options)
+  }
+}

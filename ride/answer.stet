@@ -1,0 +1,59 @@
+// Gives a stretch of steps back in terms of the caller's samples.
+
+import big { Integer }
+import ../search/input { Sample }
+import ../search/stretch { Stretch }
+import ./steps { Step }
+
+pub data RideStretch {
+  // The first and last samples, by their indexes in the caller's list. Both are included.
+  first: Size,
+  last: Size,
+  // Their positions, as given.
+  from: F64,
+  to: F64,
+  // The totals in the samples' units, as the nearest floats.
+  amount: F64,
+  width: F64,
+  // The exact totals that the search compared, in scaled units.
+  whole_amount: Int,
+  whole_width: Int,
+}
+
+// The amount for each unit of width, as the nearest float. It's worked out from the whole totals,
+// so a denser stretch never has a lower one.
+pub fn RideStretch.average(self) -> F64 {
+  Stretch { start: @first, end: @last, amount: @whole_amount, width: @whole_width }.average()
+}
+
+// `found` is a stretch of the steps, which were read from these samples at this scale.
+pub fn in_samples(found: Stretch, steps: [Step], samples: [Sample], scale: F64) -> RideStretch {
+  first = steps[found.start].first
+  last = steps[found.end - 1].last
+  RideStretch {
+    first,
+    last,
+    from: samples[first].position,
+    to: samples[last].position,
+    amount: unscaled(found.amount, scale),
+    width: unscaled(found.width, scale),
+    whole_amount: found.amount,
+    whole_width: found.width,
+  }
+}
+
+// A float holds every whole number up to here.
+const most_exact = 1 << 53
+
+// The float that's nearest to `units / scale`.
+fn unscaled(units: Int, scale: F64) -> F64 {
+  // Making a larger total a float first would round twice, and a whole answer could be off by 1.
+  (fraction, exponent) = scale.frexp()
+  if not (-most_exact <= units <= most_exact)
+      and Integer.from_float(fraction.ldexp(53)) is some(digits)
+      and Integer.from_int(units).divide_to_float(digits) is some(quotient) {
+    return quotient.ldexp(53 - exponent)
+  }
+
+  F64(units) / scale
+}
