@@ -5,7 +5,7 @@ pub module
 must not panic
 
 import ./ride/answer as ride_answer
-import ./ride/limits as ride_limits { min_width_in_units, options_in_units }
+import ./ride/limits as ride_limits { min_width_in_units, options_for }
 import ./ride/request
 import ./ride/steps as ride_steps { steps_of }
 import ./rules { is_best, is_best_left, is_first_problem, is_valid_input }
@@ -24,6 +24,7 @@ pub type Goal = input.Goal
 pub type Item = input.Item
 pub type Options = input.Options
 pub type Problem = input.Problem
+pub type RideBarrier = request.RideBarrier
 pub type RideOptions = request.RideOptions
 pub type RideProblem = request.RideProblem
 pub type RideStretch = ride_answer.RideStretch
@@ -151,7 +152,7 @@ pub fn best_in_ride(
 ) -> RideStretch? fails RideProblem {
   steps = steps_of(samples, scale)
   whole_min = min_width_in_units(min_width, scale)
-  whole_options = options_in_units(options, scale)
+  whole_options = options_for(steps, options, scale)
   found = best(ride_steps.items_of(steps), whole_min, whole_options) catch _ {
     panic("a ride's items are valid")
   }

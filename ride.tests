@@ -1,5 +1,5 @@
 import random
-import ./densest { Goal, RideOptions, RideProblem, RideStretch, Sample, best_in_ride }
+import ./densest { Goal, RideBarrier, RideOptions, RideProblem, RideStretch, Sample, best_in_ride }
 import ./ride_model
 
 const nan = 0.0 / 0.0
@@ -52,6 +52,58 @@ test "width limits are in the samples' units, and are rounded as a sample is" {
   expect summary(best_in_ride(ride, 1000.0, each(2.5, 2.5004), options)) == (5, 8, 140.0, 2.5)
 }
 
+test "a step across a missing sample counts at its full width, and may be exactly the longest" {
+  allowed = RideOptions { longest_step: 1.5 }
+  expect summary(best_in_ride(ride, 1000.0, 2.5, allowed)) == (2, 8, 200.0, 3.5)
+  dropped = RideOptions { longest_step: 1.4 }
+  expect summary(best_in_ride(ride, 1000.0, 2.5, dropped)) == (1, 6, 170.0, 3.0)
+  expect best_in_ride(ride, 1000.0, 3.5, dropped) is none
+  expect best_in_ride(ride, 1000.0, 0.0, RideOptions { longest_step: each(0.0, -1.0) }) is none
+}
+
+// Whether the barrier lets a stretch run from position 1 to position 3, through a sample at 2.
+fn lets_through(barrier: RideBarrier) -> Bool {
+  samples = samples_of([(1.0, 0.0), (2.0, 0.0), (3.0, 0.0)])
+  best_in_ride(samples, 10.0, 2.0, RideOptions { barriers: [barrier] }) is not none
+}
+
+test lets_through {
+  :point(1.0)         => true
+  :point(3.0)         => true
+  :point(2.0)         => false
+  :point(2.5)         => false
+  :range(-5.0, 1.0)   => true
+  :range(3.0, 9e17)   => true
+  :range(-5.0, 1.1)   => false
+  :range(2.2, 2.4)    => false
+  :range(-9e17, 9e17) => false
+
+  // A range of no width is a point.
+  :range(2.0, 2.0)    => false
+  :range(3.0, 3.0)    => true
+
+  // It's the rounded position that counts.
+  :point(1.04)        => true
+  :point(1.06)        => false
+  :range(2.96, 4.0)   => true
+}
+
+test "a range is still in force after a shorter one inside it has ended" {
+  options = RideOptions { barriers: [:range(0.5, 1.0), :range(0.0, 5.0)] }
+  expect summary(best_in_ride(ride, 1000.0, 0.0, options)) == (9, 10, -90.0, 1.5)
+}
+
+test "a ride may begin at the least position that fits" {
+  least = F64(Int.min_value())
+  expect best_in_ride(samples_of([(least, 0.0), (-1.0, 1.0)]), 1.0, 0.0)?.whole_width
+    == Int.max_value()
+}
+
+test "a range that ends before it begins is refused, even if rounding would hide that" {
+  options = RideOptions { barriers: [:point(1.0), :range(4.0, each(3.0, 3.9999)), :point(nan)] }
+  expect best_in_ride(ride, 1000.0, 2.0, options) fails :range_backward(1)
+}
+
 test "an answer's positions are as given, and its totals are the rounded ones" {
   found = best_in_ride(samples_of([(0.04, 0.0), (0.96, 1.26)]), 10.0, 1.0)
   expect found?.from == 0.04 and found?.to == 0.96
@@ -73,13 +125,21 @@ test "a scale that's too coarse is refused, where a finer one works" {
   expect summary(best_in_ride(samples, 10.0, 1.0)) == (1, 3, 2.0, 1.0)
 }
 
-test "a width that isn't finite or is too large is refused, even if there's nothing to search" {
+test "a limit that isn't finite or is too large is refused, even if there's nothing to search" {
   bad = each(nan, F64.infinity(), -F64.infinity(), 1e16, -1e16)
   samples = ride[..each(0, ride.size)]
   expect best_in_ride(samples, 1000.0, bad) fails :min_width_out_of_range
   expect best_in_ride(samples, 1000.0, 2.0, RideOptions {
     max_width: bad,
   }) fails :max_width_out_of_range
+
+  expect best_in_ride(samples, 1000.0, 2.0, RideOptions {
+    longest_step: bad,
+  }) fails :longest_step_out_of_range
+
+  barrier = each(RideBarrier.point(bad), :range(bad, 0.0), :range(0.0, bad))
+  options = RideOptions { barriers: [:point(1.0), barrier] }
+  expect best_in_ride(samples, 1000.0, 2.0, options) fails :barrier_out_of_range(1)
 }
 
 test "whole samples at a whole scale come back whole, however large they are" (seed: Int) {
@@ -114,6 +174,13 @@ fn Case.new(edit rng: random.Rng) -> Case {
     options.max_width = min_width + F64(rng.between(-1, 16)) / 8.0
   }
 
+  if rng.chance(0.4) { options.longest_step = F64(rng.between(4, 8)) / 8.0 }
+  for _ in 0..rng.below(5) {
+    from = F64(rng.between(-48, 64)) / 8.0
+    to = from + F64(rng.below(20)) / 8.0
+    options.barriers.push(if rng.chance(0.5) { :point(from) } else { :range(from, to) })
+  }
+
   Case { samples, scale: [4.0, 4.7, 8.0, 1000.0, 3e16][rng.below(5)], min_width, options }
 }
 
@@ -123,6 +190,24 @@ test "the best stretch matches a check of every permitted one" (seed: Int) {
     Case { samples, scale, min_width, options } = Case(edit rng)
     expect best_in_ride(samples, scale, min_width, options)
       == ride_model.best(samples, scale, min_width, options)
+  }
+}
+
+test "every two barriers on a short ride match the model" {
+  samples = samples_of([(1.0, 0.0), (3.0, 5.0), (3.0, 0.0), (4.0, 9.0), (6.0, 16.0)])
+  var barriers = List<RideBarrier>()
+  for from in 0..=7 {
+    barriers.push(:point(F64(from)))
+    for to in from..=7 { barriers.push(:range(F64(from), F64(to))) }
+  }
+
+  min_width = each(0.0, 2.0, 3.0, 5.0)
+  for one in barriers {
+    for other in barriers {
+      options = RideOptions { barriers: [one, other] }
+      expect best_in_ride(samples, 1.0, min_width, options)
+        == ride_model.best(samples, 1.0, min_width, options)
+    }
   }
 }
 

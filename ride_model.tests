@@ -2,7 +2,7 @@
 // of the package's code.
 
 import big { Integer }
-import ./densest { RideOptions, RideProblem, RideStretch, Sample }
+import ./densest { RideBarrier, RideOptions, RideProblem, RideStretch, Sample }
 import ./model { fraction_of, is_too_large, nearest }
 
 // A sample that isn't missing, with its position as given, and both of its values in whole units.
@@ -40,6 +40,18 @@ fn permitted(
   least = nearest(min_width, scale) else fail :min_width_out_of_range
   most =
     options.max_width.map(it => nearest(it, scale) else fail RideProblem.max_width_out_of_range)
+  longest = options.longest_step.map(
+    it => nearest(it, scale) else fail RideProblem.longest_step_out_of_range
+  )
+  for index, barrier in options.barriers {
+    ends: List<F64> = match barrier {
+      :point(at) => [at]
+      :range(from, to) => [from, to]
+    }
+
+    if ends.any(end => nearest(end, scale) is none) { fail :barrier_out_of_range(index) }
+    if barrier is :range(from, to) and to < from { fail :range_backward(index) }
+  }
 
   var stretches = List<RideStretch>()
   for start, first in kept {
@@ -51,6 +63,8 @@ fn permitted(
 
       width = last.position - first.position
       if width < least or (most is some(limit) and width > limit) { continue }
+      if longest is some(limit) and has_dropout(kept[start..=end], limit) { continue }
+      if options.barriers.any(it => crosses(it, first.position, last.position, scale)) { continue }
 
       amount = Int(amount_of(kept[start..=end]))
       stretches.push(RideStretch {
@@ -67,6 +81,25 @@ fn permitted(
   }
 
   stretches
+}
+
+fn has_dropout(run: [Kept], longest: Int) -> Bool {
+  for at in 1..run.size {
+    if run[at].position - run[at - 1].position > longest { return true }
+  }
+
+  false
+}
+
+fn crosses(barrier: RideBarrier, start: Int, end: Int, scale: F64) -> Bool {
+  match barrier {
+    :point(at) => start < whole(at, scale) < end
+    :range(from, to) => not (end <= whole(from, scale) or whole(to, scale) <= start)
+  }
+}
+
+fn whole(position: F64, scale: F64) -> Int {
+  nearest(position, scale) else panic("the barriers were checked")
 }
 
 // Rounds each sample that isn't missing, and compares it with every earlier one.

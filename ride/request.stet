@@ -2,14 +2,22 @@
 
 import ../search/input { Goal }
 
-// Widths are in the samples' own units.
+// A stretch may begin or end at a point, or at the edge of a range. It may not have a point
+// strictly inside it, or overlap a range.
+pub type RideBarrier = point(F64) | range(F64, F64)
+
+// Widths and positions are in the samples' own units.
 pub data RideOptions {
   goal: Goal = :highest,
   // The most that a stretch's width may be.
   max_width: F64? = none,
+  // A step that's wider than this is a dropout, and is in no stretch.
+  longest_step: F64? = none,
+  // What no stretch may cross. They may overlap, be in any order, and lie outside the recording.
+  barriers: List<RideBarrier> = [],
 }
 
-// Each Int is an index in the caller's list of samples.
+// Each Int is an index in the caller's list of samples, or of barriers.
 pub type RideProblem =
   | scale_out_of_range
   | sample_out_of_range(Int)
@@ -18,6 +26,9 @@ pub type RideProblem =
   | total_too_large(Int)
   | min_width_out_of_range
   | max_width_out_of_range
+  | longest_step_out_of_range
+  | barrier_out_of_range(Int)
+  | range_backward(Int)
 
 pub RideProblem is Shown {
   fn text(self) -> LogLine {
@@ -29,6 +40,9 @@ pub RideProblem is Shown {
       :total_too_large(index) => "a total that ends with sample {index} doesn't fit in 64 bits"
       :min_width_out_of_range => "a minimum width isn't finite, or is too large for the scale"
       :max_width_out_of_range => "the maximum width isn't finite, or is too large for the scale"
+      :longest_step_out_of_range => "the longest step isn't finite, or is too large for the scale"
+      :barrier_out_of_range(index) => "barrier {index} isn't finite, or is too large for the scale"
+      :range_backward(index) => "barrier {index} ends before it begins"
     }
   }
 }
