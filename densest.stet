@@ -159,3 +159,39 @@ pub fn best_in_ride(
 
   found.map(it => ride_answer.in_samples(it, steps, samples, scale))
 }
+
+// Returns what `best_in_ride` would for each of the minimum widths, which may be in any order.
+pub fn best_for_each_in_ride(
+  samples: [Sample],
+  scale: F64,
+  min_widths: [F64],
+  options: RideOptions = RideOptions {},
+) -> List<RideStretch?> fails RideProblem {
+  steps = steps_of(samples, scale)
+  whole_mins = min_widths.map(min_width => min_width_in_units(min_width, scale))
+  whole_options = options_for(steps, options, scale)
+  found = best_for_each(ride_steps.items_of(steps), whole_mins, whole_options) catch _ {
+    panic("a ride's items are valid")
+  }
+
+  found.map(answer => answer.map(it => ride_answer.in_samples(it, steps, samples, scale)))
+}
+
+// Returns up to `count` stretches. The first is what `best_in_ride` returns, and each of the others
+// is the best that shares no step with an earlier one.
+pub fn top_in_ride(
+  samples: [Sample],
+  scale: F64,
+  min_width: F64,
+  count: Int,
+  options: RideOptions = RideOptions {},
+) -> List<RideStretch> fails RideProblem {
+  steps = steps_of(samples, scale)
+  whole_min = min_width_in_units(min_width, scale)
+  whole_options = options_for(steps, options, scale)
+  found = top(ride_steps.items_of(steps), whole_min, count, whole_options) catch _ {
+    panic("a ride's items are valid")
+  }
+
+  found.map(it => ride_answer.in_samples(it, steps, samples, scale))
+}

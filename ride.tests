@@ -1,5 +1,8 @@
 import random
-import ./densest { Goal, RideBarrier, RideOptions, RideProblem, RideStretch, Sample, best_in_ride }
+import ./densest {
+  Goal, RideBarrier, RideOptions, RideProblem, RideStretch, Sample, best_for_each_in_ride,
+  best_in_ride, top_in_ride,
+}
 import ./ride_model
 
 const nan = 0.0 / 0.0
@@ -45,6 +48,52 @@ test "a stretch runs through a stop, without its drift" {
   expect climb?.average() == 70.0
   descent = best_in_ride(ride, 1000.0, 2.0, RideOptions { goal: :lowest })
   expect summary(descent) == (8, 10, -95.0, 2.0)
+}
+
+fn picks_of(
+  min_width: F64,
+  count: Int,
+  take barriers: List<RideBarrier> = [],
+) -> List<(Int, Int, F64, F64)?> {
+  top_in_ride(ride, 1000.0, min_width, count, RideOptions { barriers }).map(it => summary(it))
+}
+
+test "picks share no step, and stop when no room is left" {
+  expect picks_of(1.0, count: 9) == [
+    (5, 6, 80.0, 1.0),
+    (2, 3, 60.0, 1.0),
+    (6, 8, 60.0, 1.5),
+    (1, 2, 30.0, 1.0),
+    (8, 10, -95.0, 2.0),
+  ]
+  expect picks_of(1.0, count: 2) == picks_of(1.0, count: 9)[..2]
+  expect picks_of(1.0, count: each(0, -1)).is_empty()
+}
+
+test "picks may meet at a point, unless it's between two samples" {
+  expect picks_of(2.0, 99, [:point(2.0)])
+    == [(5, 8, 140.0, 2.5), (1, 3, 90.0, 2.0), (8, 10, -95.0, 2.0)]
+  expect picks_of(2.0, 99, [:point(2.5)]) == [(1, 3, 90.0, 2.0), (6, 9, 55.0, 2.0)]
+}
+
+test "barriers may come in any order, and lie outside the recording" {
+  expect picks_of(2.0, 99, [:range(3.0, 4.0), :range(-5.0, 1.0), :point(40.0)])
+    == [(2, 6, 140.0, 2.0), (8, 10, -95.0, 2.0)]
+}
+
+test "many minimum widths are answered in the order that they were given" {
+  expect best_for_each_in_ride(ride, 1000.0, [6.5, 1.0, 7.0, 2.5]).map(summary)
+    == [(1, 10, 135.0, 6.5), (5, 6, 80.0, 1.0), none, (2, 8, 200.0, 3.5)]
+}
+
+test "bad input is refused even if nothing is asked for" {
+  expect best_for_each_in_ride(ride, 1000.0, []).is_empty()
+  expect best_for_each_in_ride(ride, 0.1, []) fails :scale_too_coarse(2)
+  expect best_for_each_in_ride(ride, 1000.0, [1.0, nan]) fails :min_width_out_of_range
+  expect top_in_ride(ride, 1000.0, nan, count: 0) fails :min_width_out_of_range
+  options = RideOptions { barriers: [:range(4.0, 3.0)] }
+  expect best_for_each_in_ride(ride, 1000.0, [], options) fails :range_backward(0)
+  expect top_in_ride(ride, 1000.0, 2.0, 0, options) fails :range_backward(0)
 }
 
 test "width limits are in the samples' units, and are rounded as a sample is" {
@@ -190,6 +239,35 @@ test "the best stretch matches a check of every permitted one" (seed: Int) {
     Case { samples, scale, min_width, options } = Case(edit rng)
     expect best_in_ride(samples, scale, min_width, options)
       == ride_model.best(samples, scale, min_width, options)
+  }
+}
+
+test "each further stretch is the best that the earlier ones left" (seed: Int) {
+  var rng = random.new(seed)
+  for _ in 0..5 {
+    Case { samples, scale, min_width, options } = Case(edit rng)
+    expected = ride_model.all_picks(samples, scale, min_width, options)
+    expect top_in_ride(samples, scale, min_width, Int.max_value(), options) == expected
+    expect top_in_ride(samples, scale, min_width, 2, options) == expected.first_items(2)
+  }
+}
+
+test "each of many minimum widths matches the model, and a higher one is never better" (seed: Int) {
+  var rng = random.new(seed)
+  Case { samples, scale, options, .. } = Case(edit rng)
+  widths = List.filled_by(8, _ => F64(rng.between(-2, 48)) / 16.0)
+  answers = best_for_each_in_ride(samples, scale, widths, options)
+  expect answers == widths.map(width => ride_model.best(samples, scale, width, options))
+
+  sign = if options.goal == :highest { 1.0 } else { -1.0 }
+  for low, loose in answers {
+    for high, strict in answers {
+      if widths[low] <= widths[high] and strict is some(wide) {
+        expect loose is some(narrow)
+          and not ride_model.improves_on(wide, narrow, options)
+          and sign * wide.average() <= sign * narrow.average()
+      }
+    }
   }
 }
 

@@ -13,6 +13,22 @@ pub fn best(samples: [Sample], scale: F64, min_width: F64, options: RideOptions)
   best_of(permitted(samples, scale, min_width, options), options)
 }
 
+// After each pick, drops the stretches that share a step with it, until none are left.
+pub fn all_picks(
+  samples: [Sample],
+  scale: F64,
+  min_width: F64,
+  options: RideOptions,
+) -> List<RideStretch> fails RideProblem {
+  var left = permitted(samples, scale, min_width, options), picks = List<RideStretch>()
+  while best_of(left, options) is some(pick) {
+    left.retain(it => it.last <= pick.first or pick.last <= it.first)
+    picks.push(pick)
+  }
+
+  picks
+}
+
 // Keeps the first stretch that has the best average.
 fn best_of(stretches: [RideStretch], options: RideOptions) -> RideStretch? {
   var found: RideStretch? = none
