@@ -271,6 +271,46 @@ test "each of many minimum widths matches the model, and a higher one is never b
   }
 }
 
+// What all three searches answer for these samples, with the indexes left out.
+fn Case.answers_for(self, samples: [Sample]) -> List<RideStretch?> {
+  var answers = best_for_each_in_ride(samples, @scale, [0.0, 1.0, 2.0], @options)
+  answers.push(best_in_ride(samples, @scale, @min_width, @options))
+  for pick in top_in_ride(samples, @scale, @min_width, 99, @options) { answers.push(pick) }
+  answers.map(answer => answer.map(it => RideStretch { ..it, first: 0, last: 0 }))
+}
+
+test "repeating a sample, or inserting a missing one, only changes the indexes" (seed: Int) {
+  var rng = random.new(seed)
+  given = Case(edit rng)
+  expected = given.answers_for(given.samples)
+  for at, sample in given.samples {
+    for extra in [
+      sample,
+      Sample { ..sample, position: nan },
+      Sample { position: 99.0, level: nan },
+    ] {
+      padded = given.samples[..at] + [extra] + given.samples[at..]
+      expect given.answers_for(padded) == expected
+    }
+  }
+}
+
+test "an altimeter that drifts during a stop, and stays off, changes no answer" (seed: Int) {
+  var rng = random.new(seed)
+
+  // At this scale nothing is lost to rounding, so the later steps are just as they were.
+  given = Case { ..Case(edit rng), scale: 8.0 }
+  expected = given.answers_for(given.samples)
+  for at in 0..given.samples.size {
+    drift = F64(rng.between(-999, 999))
+    after = given.samples[at..].map(it => Sample { ..it, level: it.level + drift })
+    is_missing = after[0].position.is_nan() or after[0].level.is_nan()
+    if not is_missing {
+      expect given.answers_for(given.samples[..=at] + after) == expected
+    }
+  }
+}
+
 test "every two barriers on a short ride match the model" {
   samples = samples_of([(1.0, 0.0), (3.0, 5.0), (3.0, 0.0), (4.0, 9.0), (6.0, 16.0)])
   var barriers = List<RideBarrier>()
