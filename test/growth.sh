@@ -21,6 +21,13 @@ tries() {
     widths="List.filled_by(n, i => i * 7919 % n)"
     echo "$items; _ = densest.best_for_each(items[..20], $widths)"
 
+    for obstacles in clear junctions tunnels dropouts; do
+      given="$items; ride = recording_of(items); options = Obstacles.$obstacles.options(n)"
+      echo "$given; _ = densest.best_in_ride(ride, 10.0, 2.0, options)"
+      echo "$given; _ = densest.top_in_ride(ride, 10.0, 2.0, n, options)"
+      echo "$given; _ = densest.best_for_each_in_ride(ride, 10.0, [1.0, 2.0, 4.0], options)"
+    done
+
     for min in 1 "n / 4"; do
       for options in \
         "Options {}" \

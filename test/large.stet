@@ -1,7 +1,8 @@
 // Runs each search on a million items, in shapes that would make a simpler one take quadratic time.
-// It checks that the searches agree, and prints how long each took. growth.sh uses its shapes too.
+// It does the same for a ride of a million samples. It checks that the searches agree, and prints
+// how long each took. growth.sh uses its shapes too.
 
-import densest { Item, Options, Sample }
+import densest { Item, Options, RideBarrier, RideOptions, Sample }
 import random
 
 const item_count = 1_000_000
@@ -67,6 +68,66 @@ fn samples_of(items: [Item]) -> List<Sample> {
   samples
 }
 
+// Records the items with a stop that drifts, or a missing sample, after each. That doubles the
+// count.
+fn recording_of(items: [Item]) -> List<Sample> {
+  var recording = List<Sample>(), drift = 0.0
+  for index, sample in samples_of(items) {
+    recording.push(Sample { ..sample, level: sample.level + drift })
+    is_missing = index % 4 == 0
+    if not is_missing { drift += 3.0 }
+    recording.push(Sample {
+      ..sample,
+      level: if is_missing { 0.0 / 0.0 } else { sample.level + drift },
+    })
+  }
+
+  recording
+}
+
+type Obstacles = clear | junctions | tunnels | dropouts
+
+// Options for a recording of `count` items, which is about `count / 2` long.
+fn Obstacles.options(self, count: Size) -> RideOptions {
+  var rng = random.new(2)
+  span = F64(count) / 8.0
+  match self {
+    :clear => RideOptions {}
+    :junctions => RideOptions {
+      barriers: List.filled_by(count, _ => RideBarrier.point(2.0 * span * rng.float())),
+    }
+    // Each of these covers a quarter of the ride, so marking each one's steps would be quadratic.
+    :tunnels => RideOptions {
+      barriers: List.filled_by(count, _ => {
+        from = span * rng.float()
+        RideBarrier.range(from, from + span)
+      }),
+    }
+    :dropouts => RideOptions { longest_step: 0.8 }
+  }
+}
+
+fn run_ride(shape: Shape, items: [Item], obstacles: Obstacles) {
+  recording = recording_of(items)
+  options = obstacles.options(items.size)
+  started = Clock.monotonic()
+  best = densest.best_in_ride(recording, 10.0, 2.0, options)
+  after_best = Clock.monotonic()
+  picks = densest.top_in_ride(recording, 10.0, 2.0, count: item_count, options: options)
+  after_top = Clock.monotonic()
+  answers = densest.best_for_each_in_ride(recording, 10.0, [2.0, 4.0, 8.0, 16.0], options)
+  finished = Clock.monotonic()
+
+  if best is none or picks.first() != best or answers[0] != best { panic("the searches disagree") }
+  if obstacles == :clear and best?.whole_amount != densest.best(items, 20)?.amount {
+    panic("the recording and its items disagree")
+  }
+
+  times =
+    "best {(after_best - started).ms()} ms, {picks.size} picks {(after_top - after_best).ms()} ms"
+  Console.print("{shape} ride, {obstacles}: {times}, 4 widths {(finished - after_top).ms()} ms")
+}
+
 fn main() {
   for shape in Shape.all {
     items = shape.items(item_count)
@@ -75,5 +136,7 @@ fn main() {
       run(shape, items, min_width, max_width: none)
       run(shape, items, min_width, max_width: min_width * 3 / 2)
     }
+
+    for obstacles in Obstacles.all { run_ride(shape, items[..item_count / 2], obstacles) }
   }
 }
