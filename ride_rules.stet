@@ -1,8 +1,8 @@
 // What the searches of a ride promise, in terms of the caller's own samples. Their claims are
 // written with these definitions, which use none of their code.
 
-import ./ride/request { RideProblem }
-import ./sample_rules { has_units, is_valid_scale, level_at, position_at }
+import ./ride/request { RideBarrier, RideOptions, RideProblem }
+import ./sample_rules { has_units, is_valid_scale, level_at, position_at, units_of }
 import ./search/input { Sample }
 
 // There's a sample at this index, and it isn't missing.
@@ -106,5 +106,80 @@ pub spec fn is_first_recording_problem(
       and not is_move_lost(samples, scale, at)
       and not totals_fit_at(samples, scale, at)
     else => false
+  }
+}
+
+pub spec fn fits_scale(number: F64, scale: F64) -> Bool { units_of(number, scale) is not none }
+
+// A width or a position that the caller gave, in whole units.
+pub spec fn whole(number: F64, scale: F64) -> Int { units_of(number, scale) else 0 }
+
+pub spec fn is_valid_limit(limit: F64?, scale: F64) -> Bool {
+  if limit is some(width) { fits_scale(width, scale) } else { true }
+}
+
+pub spec fn is_over(width: Int, limit: F64?, scale: F64) -> Bool {
+  limit is some(most) and width > whole(most, scale)
+}
+
+pub spec fn ends_fit(barrier: RideBarrier, scale: F64) -> Bool {
+  match barrier {
+    :point(at) => fits_scale(at, scale)
+    :range(from, to) => fits_scale(from, scale) and fits_scale(to, scale)
+  }
+}
+
+pub spec fn is_backward(barrier: RideBarrier, scale: F64) -> Bool {
+  barrier is :range(from, to) and (to < from or whole(to, scale) < whole(from, scale))
+}
+
+pub spec fn are_valid_barriers(barriers: [RideBarrier], scale: F64, stop: Int) -> Bool {
+  0 <= stop <= barriers.size and every at in 0..stop {
+    ends_fit(barriers[at], scale) and not is_backward(barriers[at], scale)
+  }
+}
+
+pub spec fn are_valid_options(options: RideOptions, scale: F64) -> Bool {
+  is_valid_limit(options.max_width, scale)
+    and is_valid_limit(options.longest_step, scale)
+    and are_valid_barriers(options.barriers, scale, options.barriers.size)
+}
+
+pub spec fn is_first_barrier_problem(
+  barriers: [RideBarrier],
+  scale: F64,
+  problem: RideProblem,
+) -> Bool {
+  match problem {
+    :barrier_out_of_range(at) => are_valid_barriers(barriers, scale, at)
+      and at < barriers.size
+      and not ends_fit(barriers[at], scale)
+    :range_backward(at) => are_valid_barriers(barriers, scale, at)
+      and at < barriers.size
+      and ends_fit(barriers[at], scale)
+      and is_backward(barriers[at], scale)
+    else => false
+  }
+}
+
+pub spec fn is_first_option_problem(
+  options: RideOptions,
+  scale: F64,
+  problem: RideProblem,
+) -> Bool {
+  if not is_valid_limit(options.max_width, scale) { return problem is :max_width_out_of_range }
+  if not is_valid_limit(options.longest_step, scale) {
+    return problem is :longest_step_out_of_range
+  }
+
+  is_first_barrier_problem(options.barriers, scale, problem)
+}
+
+// Whether a stretch between these two whole positions has the point inside it, or overlaps the
+// range.
+pub spec fn crosses(barrier: RideBarrier, scale: F64, start: Int, end: Int) -> Bool {
+  match barrier {
+    :point(at) => start < whole(at, scale) < end
+    :range(from, to) => start < whole(to, scale) and whole(from, scale) < end
   }
 }

@@ -1,9 +1,14 @@
 // Turns a ride's limits into those of a search of its steps, in whole units.
 
+import ../ride_rules {
+  are_valid_barriers, are_valid_options, crosses, is_first_barrier_problem, is_first_option_problem,
+  is_over, whole,
+}
+import ../rules { crosses_none, is_in_range }
 import ../search/input { Barrier, Options }
 import ../search/samples { scaled }
 import ./request { RideBarrier, RideOptions, RideProblem }
-import ./steps { Step }
+import ./steps { Step, is_path }
 
 // A barrier in whole units. A point is a range that ends where it begins.
 data Range { from: Int, to: Int }
@@ -13,11 +18,25 @@ pub fn min_width_in_units(min_width: F64, scale: F64) -> Int fails RideProblem {
 }
 
 pub fn options_for(steps: [Step], options: RideOptions, scale: F64) -> Options fails RideProblem {
+  proved require is_path(steps)
+  claim succeeds == are_valid_options(options, scale)
+  claim if fails problem { is_first_option_problem(options, scale, problem) }
+  claim if succeeds { are_options_for(steps, options, scale, result) }
+
   max_width = limit_in_units(options.max_width, scale) else fail :max_width_out_of_range
   longest_step = limit_in_units(options.longest_step, scale) else fail :longest_step_out_of_range
   var ranges = ranges_of(options.barriers, scale)
   ranges.sort_by(range => range.from)
-  Options { goal: options.goal, max_width, barriers: barriers_along(steps, ranges, longest_step) }
+  barriers = barriers_along(steps, ranges, longest_step)
+  prove every end in 0..=steps.size {
+    every start in 0..end {
+      crosses_none(barriers, start, end) == is_clear(steps, options, scale, start, end)
+    }
+  } by {
+    marks_keep_stretches_clear(steps, ranges, longest_step, barriers, start, end)
+  }
+
+  Options { goal: options.goal, max_width, barriers }
 }
 
 // No width is above the largest Int, so that stands for a limit that wasn't given.
@@ -26,8 +45,18 @@ fn limit_in_units(limit: F64?, scale: F64) -> Int? {
 }
 
 fn ranges_of(barriers: [RideBarrier], scale: F64) -> List<Range> fails RideProblem {
+  claim succeeds == are_valid_barriers(barriers, scale, barriers.size)
+  claim if fails problem { is_first_barrier_problem(barriers, scale, problem) }
+  claim if succeeds {
+    result.size == barriers.size
+      and every at, range in result { is_range_of(barriers[at], scale, range) }
+  }
+
   var ranges = List<Range>()
   for index, barrier in barriers {
+    invariant are_valid_barriers(barriers, scale, index) and ranges.size == index
+    invariant every at, range in ranges { is_range_of(barriers[at], scale, range) }
+
     (begins, ends) = match barrier {
       :point(position) => (position, position)
       :range(low, high) => (low, high)
@@ -35,7 +64,9 @@ fn ranges_of(barriers: [RideBarrier], scale: F64) -> List<Range> fails RideProbl
 
     from = scaled(begins, scale) else fail :barrier_out_of_range(index)
     to = scaled(ends, scale) else fail :barrier_out_of_range(index)
-    if ends < begins { fail :range_backward(index) }
+
+    // Rounding can hide that a range is backward. That it never makes one so is only tested.
+    if ends < begins or to < from { fail :range_backward(index) }
     ranges.push(Range { from, to })
   }
 
@@ -45,12 +76,26 @@ fn ranges_of(barriers: [RideBarrier], scale: F64) -> List<Range> fails RideProbl
 // Gives each step at most one barrier, however many ranges overlap there. The ranges have to be
 // sorted by where they begin.
 fn barriers_along(steps: [Step], ranges: [Range], longest_step: Int) -> List<Barrier> {
+  proved require is_path(steps)
+  proved require every later in 0..ranges.size {
+    every earlier in 0..later { ranges[earlier].from <= ranges[later].from }
+  }
+
+  claim are_marks_before(steps, ranges, longest_step, steps.size, result)
+
   var barriers = List<Barrier>(), begun: Size = 0
 
   // The furthest end of the ranges that begin before the step ends.
   var reach = Int.min_value()
   for at, step in steps {
+    invariant are_marks_before(steps, ranges, longest_step, at, barriers)
+    invariant begun <= ranges.size and is_reach(ranges, begun, reach)
+    invariant every done in 0..begun { at > 0 and ranges[done].from < steps[at - 1].to }
+
     while begun < ranges.size and ranges[begun].from < step.to {
+      invariant begun <= ranges.size and is_reach(ranges, begun, reach)
+      invariant every done in 0..begun { ranges[done].from < step.to }
+
       reach = max(reach, ranges[begun].to)
       begun += 1
     }
@@ -63,4 +108,113 @@ fn barriers_along(steps: [Step], ranges: [Range], longest_step: Int) -> List<Bar
   }
 
   barriers
+}
+
+// The steps `start..end` include no dropout, and cross none of the caller's barriers.
+pub spec fn is_clear(
+  steps: [Step],
+  options: RideOptions,
+  scale: F64,
+  start: Int,
+  end: Int,
+) -> Bool {
+  0 <= start < end <= steps.size
+    and (every at in start..end {
+      not is_over(steps[at].to - steps[at].from, options.longest_step, scale)
+    })
+    and every barrier in options.barriers {
+      not crosses(barrier, scale, steps[start].from, steps[end - 1].to)
+    }
+}
+
+// A search of the steps with `made` is limited just as the caller asked.
+pub spec fn are_options_for(
+  steps: [Step],
+  options: RideOptions,
+  scale: F64,
+  made: Options,
+) -> Bool {
+  max_width = if options.max_width is some(width) { whole(width, scale) } else { Int.max_value() }
+  made.goal == options.goal
+    and made.max_width is some(most)
+    and most == max_width
+    and (every barrier in made.barriers { is_in_range(barrier, steps.size) })
+    and every end in 0..=steps.size {
+      every start in 0..end {
+        crosses_none(made.barriers, start, end) == is_clear(steps, options, scale, start, end)
+      }
+    }
+}
+
+spec fn is_range_of(barrier: RideBarrier, scale: F64, range: Range) -> Bool {
+  range.from <= range.to and match barrier {
+    :point(at) => range.from == whole(at, scale) and range.to == whole(at, scale)
+    :range(from, to) => range.from == whole(from, scale) and range.to == whole(to, scale)
+  }
+}
+
+// `reach` is the furthest end of the first `count` ranges.
+spec fn is_reach(ranges: [Range], count: Int, reach: Int) -> Bool {
+  0 <= count <= ranges.size
+    and (every at in 0..count { ranges[at].to <= reach })
+    and (reach == Int.min_value() or any at in 0..count { ranges[at].to == reach })
+}
+
+spec fn is_ruled_out(step: Step, ranges: [Range], longest_step: Int) -> Bool {
+  step.to - step.from > longest_step
+    or any range in ranges { range.from < step.to and step.from < range.to }
+}
+
+spec fn starts_at_edge(step: Step, ranges: [Range]) -> Bool {
+  any range in ranges { range.from < step.to and range.to == step.from }
+}
+
+// The barriers are those that the steps before `stop` need. One before the first step does nothing.
+spec fn are_marks_before(
+  steps: [Step],
+  ranges: [Range],
+  longest_step: Int,
+  stop: Int,
+  barriers: [Barrier],
+) -> Bool {
+  0 <= stop <= steps.size
+    and (every barrier in barriers {
+      match barrier {
+        :item(at) => 0 <= at < stop and is_ruled_out(steps[at], ranges, longest_step)
+        :before(at) => 0 <= at < stop and (at == 0 or starts_at_edge(steps[at], ranges))
+      }
+    })
+    and every at in 0..stop {
+      if is_ruled_out(steps[at], ranges, longest_step) {
+        any barrier in barriers { barrier is :item(marked) and marked == at }
+      } else if starts_at_edge(steps[at], ranges) {
+        any barrier in barriers { barrier is :before(marked) and marked == at }
+      } else {
+        true
+      }
+    }
+}
+
+proof fn marks_keep_stretches_clear(
+  steps: [Step],
+  ranges: [Range],
+  longest_step: Int,
+  barriers: [Barrier],
+  start: Int,
+  end: Int,
+) {
+  require is_path(steps), 0 <= start < end <= steps.size
+  require every range in ranges { range.from <= range.to }
+  require are_marks_before(steps, ranges, longest_step, steps.size, barriers)
+  claim crosses_none(barriers, start, end)
+    == ((every at in start..end { steps[at].to - steps[at].from <= longest_step })
+      and every range in ranges {
+        range.to <= steps[start].from or steps[end - 1].to <= range.from
+      })
+
+  decreases end - start
+
+  if start + 1 < end {
+    marks_keep_stretches_clear(steps, ranges, longest_step, barriers, start, end - 1)
+  }
 }

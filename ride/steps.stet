@@ -26,6 +26,7 @@ pub fn steps_of(samples: [Sample], scale: F64) -> List<Step> fails RideProblem {
   claim succeeds == is_valid_recording(samples, scale)
   claim if fails problem { is_first_recording_problem(samples, scale, problem) }
   claim if succeeds { are_steps_before(samples, scale, samples.size, result) }
+  claim if succeeds { is_path(result) }
 
   if not (scale > 0.0 and scale.is_finite()) { fail :scale_out_of_range }
 
@@ -37,7 +38,7 @@ pub fn steps_of(samples: [Sample], scale: F64) -> List<Step> fails RideProblem {
   for index, sample in samples {
     // The samples so far are valid, and have made the right steps.
     invariant is_valid_before(samples, scale, index)
-    invariant are_steps_before(samples, scale, index, steps)
+    invariant are_steps_before(samples, scale, index, steps) and is_path(steps)
 
     // `latest` is the last of them that isn't missing, and it's where the last step ended.
     invariant (latest is none) == (previous(samples, index) == -1)
@@ -124,6 +125,15 @@ pub fn steps_of(samples: [Sample], scale: F64) -> List<Step> fails RideProblem {
   }
 
   steps
+}
+
+// Each step has a positive width that fits in an Int, and starts where the one before ended.
+pub spec fn is_path(steps: [Step]) -> Bool {
+  (every step in steps { 0 < step.to - step.from <= Int.max_value() })
+    and (every at in 1..steps.size { steps[at - 1].to == steps[at].from })
+    and every later in 0..steps.size {
+      every earlier in 0..later { steps[earlier].to <= steps[later].from }
+    }
 }
 
 pub spec fn is_step(samples: [Sample], scale: F64, step: Step) -> Bool {
