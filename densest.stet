@@ -6,8 +6,10 @@ must not panic
 
 import ./ride/answer as ride_answer
 import ./ride/limits as ride_limits { min_width_in_units, options_for }
+import ./ride/proofs { items_are_valid, ride_answer_is_best }
 import ./ride/request
 import ./ride/steps as ride_steps { steps_of }
+import ./ride_rules { fits_scale }
 import ./rules { is_best, is_best_left, is_first_problem, is_valid_input }
 import ./sample_rules { are_items_between, are_valid_samples, is_first_sample_problem }
 import ./search/barriers { sections_between }
@@ -150,14 +152,39 @@ pub fn best_in_ride(
   min_width: F64,
   options: RideOptions = RideOptions {},
 ) -> RideStretch? fails RideProblem {
+  spec widths_fit = fits_scale(min_width, scale)
+  claim terminates
+  claim succeeds == ride_rules.is_valid_input(samples, scale, widths_fit, options)
+  claim if fails problem {
+    ride_rules.is_first_problem(samples, scale, widths_fit, options, problem)
+  }
+
+  claim if succeeds {
+    ride_rules.is_best_left(samples, scale, min_width, options, [], result)
+  }
+
   steps = steps_of(samples, scale)
   whole_min = min_width_in_units(min_width, scale)
   whole_options = options_for(steps, options, scale)
-  found = best(ride_steps.items_of(steps), whole_min, whole_options) catch _ {
-    panic("a ride's items are valid")
-  }
+  items = ride_steps.items_of(steps)
+  proof items_are_valid(steps, items, samples, scale)
+  found = best(items, whole_min, whole_options) catch _ { panic("a ride's items are valid") }
 
-  found.map(it => ride_answer.in_samples(it, steps, samples, scale))
+  answer = found.map(it => ride_answer.in_samples(it, steps, samples, scale))
+  proof ride_answer_is_best(
+    steps,
+    items,
+    samples,
+    scale,
+    min_width,
+    options,
+    whole_options,
+    [],
+    [],
+    found,
+    answer,
+  )
+  answer
 }
 
 // Returns what `best_in_ride` would for each of the minimum widths, which may be in any order.
@@ -167,14 +194,48 @@ pub fn best_for_each_in_ride(
   min_widths: [F64],
   options: RideOptions = RideOptions {},
 ) -> List<RideStretch?> fails RideProblem {
+  spec widths_fit = every min_width in min_widths { fits_scale(min_width, scale) }
+  claim terminates
+  claim succeeds == ride_rules.is_valid_input(samples, scale, widths_fit, options)
+  claim if fails problem {
+    ride_rules.is_first_problem(samples, scale, widths_fit, options, problem)
+  }
+
+  claim if succeeds {
+    result.size == min_widths.size and every at, min_width in min_widths {
+      ride_rules.is_best_left(samples, scale, min_width, options, [], result[at])
+    }
+  }
+
   steps = steps_of(samples, scale)
   whole_mins = min_widths.map(min_width => min_width_in_units(min_width, scale))
   whole_options = options_for(steps, options, scale)
-  found = best_for_each(ride_steps.items_of(steps), whole_mins, whole_options) catch _ {
+  items = ride_steps.items_of(steps)
+  proof items_are_valid(steps, items, samples, scale)
+  found = best_for_each(items, whole_mins, whole_options) catch _ {
     panic("a ride's items are valid")
   }
 
-  found.map(answer => answer.map(it => ride_answer.in_samples(it, steps, samples, scale)))
+  answers = found.map(answer => answer.map(it => ride_answer.in_samples(it, steps, samples, scale)))
+  prove every at, min_width in min_widths {
+    ride_rules.is_best_left(samples, scale, min_width, options, [], answers[at])
+  } by {
+    ride_answer_is_best(
+      steps,
+      items,
+      samples,
+      scale,
+      min_width,
+      options,
+      whole_options,
+      [],
+      [],
+      found[at],
+      answers[at],
+    )
+  }
+
+  answers
 }
 
 // Returns up to `count` stretches. The first is what `best_in_ride` returns, and each of the others
@@ -186,12 +247,58 @@ pub fn top_in_ride(
   count: Int,
   options: RideOptions = RideOptions {},
 ) -> List<RideStretch> fails RideProblem {
+  spec widths_fit = fits_scale(min_width, scale)
+  claim terminates
+  claim succeeds == ride_rules.is_valid_input(samples, scale, widths_fit, options)
+  claim if fails problem {
+    ride_rules.is_first_problem(samples, scale, widths_fit, options, problem)
+  }
+
+  claim if succeeds {
+    every at, pick in result {
+      ride_rules.is_best_left(samples, scale, min_width, options, result[..at], pick)
+    }
+  }
+
+  // It only stops short if nothing is left.
+  claim if succeeds { result.size <= max(count, 0) }
+  claim if succeeds and result.size < count {
+    ride_rules.is_best_left(samples, scale, min_width, options, result, none)
+  }
+
   steps = steps_of(samples, scale)
   whole_min = min_width_in_units(min_width, scale)
   whole_options = options_for(steps, options, scale)
-  found = top(ride_steps.items_of(steps), whole_min, count, whole_options) catch _ {
-    panic("a ride's items are valid")
+  items = ride_steps.items_of(steps)
+  proof items_are_valid(steps, items, samples, scale)
+  found = top(items, whole_min, count, whole_options) catch _ { panic("a ride's items are valid") }
+
+  answers = found.map(it => ride_answer.in_samples(it, steps, samples, scale))
+  prove every at, pick in answers {
+    ride_rules.is_best_left(samples, scale, min_width, options, answers[..at], pick)
+  } by {
+    ride_answer_is_best(
+      steps,
+      items,
+      samples,
+      scale,
+      min_width,
+      options,
+      whole_options,
+      found[..at],
+      answers[..at],
+      found[at],
+      pick,
+    )
   }
 
-  found.map(it => ride_answer.in_samples(it, steps, samples, scale))
+  prove if answers.size < count {
+    ride_rules.is_best_left(samples, scale, min_width, options, answers, none)
+  } by {
+    ride_answer_is_best(
+      steps, items, samples, scale, min_width, options, whole_options, found, answers, none, none,
+    )
+  }
+
+  answers
 }

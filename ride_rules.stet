@@ -1,9 +1,10 @@
 // What the searches of a ride promise, in terms of the caller's own samples. Their claims are
 // written with these definitions, which use none of their code.
 
+import ./ride/answer { RideStretch }
 import ./ride/request { RideBarrier, RideOptions, RideProblem }
 import ./sample_rules { has_units, is_valid_scale, level_at, position_at, units_of }
-import ./search/input { Sample }
+import ./search/input { Goal, Sample }
 
 // There's a sample at this index, and it isn't missing.
 pub spec fn is_present(samples: [Sample], at: Int) -> Bool {
@@ -28,6 +29,11 @@ pub spec fn previous(samples: [Sample], at: Int) -> Int {
 pub spec fn is_arrival(samples: [Sample], at: Int) -> Bool {
   before = previous(samples, at)
   is_present(samples, at) and before >= 0 and samples[before].position != samples[at].position
+}
+
+// A step that isn't a stop begins at this sample.
+pub spec fn is_departure(samples: [Sample], at: Int) -> Bool {
+  any next in 0..samples.size { is_arrival(samples, next) and previous(samples, next) == at }
 }
 
 // The change of level from the start to this sample, in whole units. It leaves out the stops.
@@ -175,11 +181,138 @@ pub spec fn is_first_option_problem(
   is_first_barrier_problem(options.barriers, scale, problem)
 }
 
+// `widths_fit` says whether the minimum width, or each of them, fits the scale.
+pub spec fn is_valid_input(
+  samples: [Sample],
+  scale: F64,
+  widths_fit: Bool,
+  options: RideOptions,
+) -> Bool {
+  is_valid_recording(samples, scale) and widths_fit and are_valid_options(options, scale)
+}
+
+pub spec fn is_first_problem(
+  samples: [Sample],
+  scale: F64,
+  widths_fit: Bool,
+  options: RideOptions,
+  problem: RideProblem,
+) -> Bool {
+  if not is_valid_recording(samples, scale) {
+    return is_first_recording_problem(samples, scale, problem)
+  }
+
+  if not widths_fit { return problem is :min_width_out_of_range }
+  is_first_option_problem(options, scale, problem)
+}
+
 // Whether a stretch between these two whole positions has the point inside it, or overlaps the
 // range.
 pub spec fn crosses(barrier: RideBarrier, scale: F64, start: Int, end: Int) -> Bool {
   match barrier {
     :point(at) => start < whole(at, scale) < end
     :range(from, to) => start < whole(to, scale) and whole(from, scale) < end
+  }
+}
+
+// The step that ends at this sample is wider than the longest that's allowed.
+pub spec fn is_dropout(samples: [Sample], scale: F64, options: RideOptions, at: Int) -> Bool {
+  is_arrival(samples, at)
+    and is_over(
+      width_between(samples, scale, previous(samples, at), at),
+      options.longest_step,
+      scale,
+    )
+}
+
+// A stretch doesn't begin or end by standing still. It's within the width limits, and crosses no
+// dropout or barrier.
+pub spec fn is_permitted(
+  samples: [Sample],
+  scale: F64,
+  min_width: F64,
+  options: RideOptions,
+  first: Int,
+  last: Int,
+) -> Bool {
+  width = width_between(samples, scale, first, last)
+  first < last
+    and is_departure(samples, first)
+    and is_arrival(samples, last)
+    and width >= whole(min_width, scale)
+    and not is_over(width, options.max_width, scale)
+    and (every at in first + 1..=last { not is_dropout(samples, scale, options, at) })
+    and every barrier in options.barriers {
+      not crosses(
+        barrier,
+        scale,
+        position_at(samples, scale, first),
+        position_at(samples, scale, last),
+      )
+    }
+}
+
+// The stretch has its samples' positions as given, and their true whole totals.
+pub spec fn is_true_of(samples: [Sample], scale: F64, stretch: RideStretch) -> Bool {
+  stretch.first < stretch.last < samples.size
+    and identical(stretch.from, samples[stretch.first].position)
+    and identical(stretch.to, samples[stretch.last].position)
+    and stretch.whole_amount == amount_between(samples, scale, stretch.first, stretch.last)
+    and stretch.whole_width == width_between(samples, scale, stretch.first, stretch.last)
+    and stretch.whole_width > 0
+}
+
+// Positive if the stretch's average is better than amount / width, and 0 if they're equal.
+pub spec fn lead(goal: Goal, stretch: RideStretch, amount: Int, width: Int) -> Int {
+  match goal {
+    :highest => stretch.whole_amount * width - amount * stretch.whole_width
+    :lowest => amount * stretch.whole_width - stretch.whole_amount * width
+  }
+}
+
+// The stretch has a better average than the one from `first` to `last`, or ties and isn't later.
+pub spec fn is_as_good(
+  samples: [Sample],
+  scale: F64,
+  goal: Goal,
+  stretch: RideStretch,
+  first: Int,
+  last: Int,
+) -> Bool {
+  amount = amount_between(samples, scale, first, last)
+  margin = lead(goal, stretch, amount, width_between(samples, scale, first, last))
+  is_first = stretch.first < first or (stretch.first == first and stretch.last <= last)
+  margin > 0 or (margin == 0 and is_first)
+}
+
+// The stretch from `first` to `last` shares no step with a pick.
+pub spec fn misses_all(picks: [RideStretch], first: Int, last: Int) -> Bool {
+  every pick in picks { pick.last <= first or last <= pick.first }
+}
+
+// The answer is the one that a check of every permitted stretch would give, leaving out those that
+// share a step with a pick.
+pub spec fn is_best_left(
+  samples: [Sample],
+  scale: F64,
+  min_width: F64,
+  options: RideOptions,
+  picks: [RideStretch],
+  answer: RideStretch?,
+) -> Bool {
+  if answer is some(found)
+      and not (is_true_of(samples, scale, found)
+        and is_permitted(samples, scale, min_width, options, found.first, found.last)
+        and misses_all(picks, found.first, found.last)) {
+    return false
+  }
+
+  every last in 0..samples.size {
+    every first in 0..last {
+      if is_permitted(samples, scale, min_width, options, first, last)
+          and misses_all(picks, first, last) {
+        answer is some(found) and is_as_good(samples, scale, options.goal, found, first, last)
+      }
+    }
   }
 }

@@ -28,6 +28,10 @@ pub fn RideStretch.average(self) -> F64 {
 
 // `found` is a stretch of the steps, which were read from these samples at this scale.
 pub fn in_samples(found: Stretch, steps: [Step], samples: [Sample], scale: F64) -> RideStretch {
+  proved require found.start < found.end <= steps.size
+  proved require every step in steps { step.first < step.last < samples.size }
+  claim is_in_samples(found, steps, samples, result)
+
   first = steps[found.start].first
   last = steps[found.end - 1].last
   RideStretch {
@@ -40,6 +44,23 @@ pub fn in_samples(found: Stretch, steps: [Step], samples: [Sample], scale: F64) 
     whole_amount: found.amount,
     whole_width: found.width,
   }
+}
+
+pub spec fn is_in_samples(
+  found: Stretch,
+  steps: [Step],
+  samples: [Sample],
+  answer: RideStretch,
+) -> Bool {
+  found.start < found.end <= steps.size
+    and answer.first == steps[found.start].first
+    and answer.last == steps[found.end - 1].last
+    and answer.first < samples.size
+    and answer.last < samples.size
+    and identical(answer.from, samples[answer.first].position)
+    and identical(answer.to, samples[answer.last].position)
+    and answer.whole_amount == found.amount
+    and answer.whole_width == found.width
 }
 
 // A float holds every whole number up to here.

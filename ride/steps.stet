@@ -14,6 +14,9 @@ pub data Step { first: Size, last: Size, from: Int, to: Int, amount: Int }
 
 // Makes item i from step i.
 pub fn items_of(steps: [Step]) -> List<Item> {
+  proved require is_path(steps)
+  claim are_items_of(steps, result)
+
   steps.map(step => Item { amount: step.amount, width: step.to - step.from })
 }
 
@@ -125,6 +128,12 @@ pub fn steps_of(samples: [Sample], scale: F64) -> List<Step> fails RideProblem {
   }
 
   steps
+}
+
+pub spec fn are_items_of(steps: [Step], items: [Item]) -> Bool {
+  items.size == steps.size and every at, item in items {
+    item.amount == steps[at].amount and item.width == steps[at].to - steps[at].from
+  }
 }
 
 // Each step has a positive width that fits in an Int, and starts where the one before ended.
