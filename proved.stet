@@ -1,8 +1,12 @@
 // Laws that compare several calls. This file is only here for its proofs.
 
-import ./densest { Item, Options, Sample, best, best_for_each, items_between, top }
+import ./densest {
+  Item, Options, RideOptions, Sample, best, best_for_each, best_for_each_in_ride, best_in_ride,
+  items_between, top, top_in_ride,
+}
+import ./ride_rules { climb_to, is_present, previous, whole }
 import ./rules { amount_of, are_valid, lead, totals_fit, width_of }
-import ./sample_rules { are_items_between, level_at, position_at, units_of }
+import ./sample_rules { are_items_between, is_valid_scale, level_at, position_at, units_of }
 
 // If the higher minimum has an answer, the lower one has too, and its average is at least as good.
 pub proof fn raising_the_minimum_never_helps(items: [Item], low: Int, high: Int, options: Options) {
@@ -85,4 +89,112 @@ proof fn changes_add_up(samples: [Sample], scale: F64, items: [Item], start: Int
 pub proof fn rounding_is_to_nearest(number: F64, scale: F64) {
   require (number * scale).abs() <= 1e12
   claim units_of(number, scale) is some(units) and (F64(units) - number * scale).abs() <= 0.501
+}
+
+// A higher measurement never rounds to fewer units. From 2^52 units up, that's only tested.
+pub proof fn rounding_keeps_order(low: F64, high: F64, scale: F64) {
+  require is_valid_scale(scale), low <= high
+  require (low * scale).abs() < F64(1 << 52), (high * scale).abs() < F64(1 << 52)
+  claim whole(low, scale) <= whole(high, scale)
+
+  scaling_keeps_order(low, high, scale)
+  nearest_keeps_order(low * scale, high * scale)
+}
+
+proof fn scaling_keeps_order(low: F64, high: F64, scale: F64) {
+  require 0.0 < scale <= F64.max_value(), low <= high
+  claim low * scale <= high * scale
+}
+
+proof fn nearest_keeps_order(low: F64, high: F64) {
+  require low <= high
+  claim if low.round().to_int() is some(a) and high.round().to_int() is some(b) { a <= b }
+}
+
+// On a ride too, if the higher minimum has an answer, the lower one has one that's at least as
+// good.
+pub proof fn raising_a_rides_minimum_never_helps(
+  samples: [Sample],
+  scale: F64,
+  low: F64,
+  high: F64,
+  options: RideOptions,
+) {
+  require whole(low, scale) <= whole(high, scale)
+  claim if best_in_ride(samples, scale, high, options) returns some(wide)
+      and best_in_ride(samples, scale, low, options) returns answer {
+    answer is some(narrow)
+      and ride_rules.lead(options.goal, narrow, wide.whole_amount, wide.whole_width) >= 0
+  }
+}
+
+pub proof fn wider_answers_for_a_ride_are_never_better(
+  samples: [Sample],
+  scale: F64,
+  widths: [F64],
+  options: RideOptions,
+  low: Size,
+  high: Size,
+) {
+  require low < widths.size,
+    high < widths.size,
+    whole(widths[low], scale) <= whole(widths[high], scale)
+  claim if best_for_each_in_ride(samples, scale, widths, options) returns answers
+      and answers[high] is some(wide) {
+    answers[low] is some(narrow)
+      and ride_rules.lead(options.goal, narrow, wide.whole_amount, wide.whole_width) >= 0
+  }
+}
+
+// No step is counted in two picks, and a later pick is never better than an earlier one.
+pub proof fn a_rides_picks_are_apart_and_in_order(
+  samples: [Sample],
+  scale: F64,
+  min_width: F64,
+  count: Int,
+  options: RideOptions,
+  earlier: Size,
+  later: Size,
+) {
+  claim if top_in_ride(samples, scale, min_width, count, options) returns picks
+      and earlier < later < picks.size {
+    (picks[earlier].last <= picks[later].first or picks[later].last <= picks[earlier].first)
+      and ride_rules.lead(
+        options.goal,
+        picks[earlier],
+        picks[later].whole_amount,
+        picks[later].whole_width,
+      ) >= 0
+  }
+}
+
+// However far the altimeter drifts, a flat ride never shows a climb or a descent.
+pub proof fn drift_is_never_a_climb(
+  samples: [Sample],
+  scale: F64,
+  min_width: F64,
+  options: RideOptions,
+) {
+  require is_flat_while_moving(samples)
+  claim if best_in_ride(samples, scale, min_width, options) returns some(found) {
+    found.whole_amount == 0
+  }
+
+  if best_in_ride(samples, scale, min_width, options) returns some(found) {
+    flat_rides_never_climb(samples, scale, found.first)
+    flat_rides_never_climb(samples, scale, found.last)
+  }
+}
+
+spec fn is_flat_while_moving(samples: [Sample]) -> Bool {
+  every at, sample in samples {
+    if is_present(samples, at) and samples.get(previous(samples, at)) is some(before) {
+      sample.position == before.position or identical(sample.level, before.level)
+    }
+  }
+}
+
+proof fn flat_rides_never_climb(samples: [Sample], scale: F64, at: Int) {
+  require is_flat_while_moving(samples)
+  claim climb_to(samples, scale, at) == 0
 }
