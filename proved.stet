@@ -180,6 +180,7 @@ pub proof fn drift_is_never_a_climb(
     found.whole_amount == 0
   }
 
+  // The amount is the difference between the climbs to its two ends.
   if best_in_ride(samples, scale, min_width, options) returns some(found) {
     flat_rides_never_climb(samples, scale, found.first)
     flat_rides_never_climb(samples, scale, found.last)

@@ -88,13 +88,13 @@ fn barriers_along(steps: [Step], ranges: [Range], longest_step: Int) -> List<Bar
   // The furthest end of the ranges that begin before the step ends.
   var reach = Int.min_value()
   for at, step in steps {
+    // The earlier steps have their barriers, and only the ranges that began by then have been read.
     invariant are_marks_before(steps, ranges, longest_step, at, barriers)
     invariant begun <= ranges.size and is_reach(ranges, begun, reach)
     invariant every done in 0..begun { at > 0 and ranges[done].from < steps[at - 1].to }
 
     while begun < ranges.size and ranges[begun].from < step.to {
       invariant begun <= ranges.size and is_reach(ranges, begun, reach)
-      invariant every done in 0..begun { ranges[done].from < step.to }
 
       reach = max(reach, ranges[begun].to)
       begun += 1

@@ -20,22 +20,6 @@ spec fn describe(steps: [Step], items: [Item], samples: [Sample], scale: F64) ->
     and are_items_of(steps, items)
 }
 
-proof fn steps_are_in_order(
-  steps: [Step],
-  samples: [Sample],
-  scale: F64,
-  earlier: Int,
-  later: Int,
-) {
-  require are_steps_before(samples, scale, samples.size, steps), 0 <= earlier < later < steps.size
-  claim steps[earlier].last <= steps[later].first
-  decreases later - earlier
-
-  if earlier + 1 < later {
-    steps_are_in_order(steps, samples, scale, earlier, later - 1)
-  }
-}
-
 spec fn are_in_order(steps: [Step]) -> Bool {
   (every step in steps { step.first < step.last }) and every later in 0..steps.size {
     every earlier in 0..later { steps[earlier].last <= steps[later].first }
@@ -45,12 +29,6 @@ spec fn are_in_order(steps: [Step]) -> Bool {
 proof fn all_in_order(steps: [Step], samples: [Sample], scale: F64) {
   require are_steps_before(samples, scale, samples.size, steps)
   claim are_in_order(steps)
-
-  prove every later in 0..steps.size {
-    every earlier in 0..later { steps[earlier].last <= steps[later].first }
-  } by {
-    steps_are_in_order(steps, samples, scale, earlier, later)
-  }
 }
 
 proof fn totals_match(
@@ -81,7 +59,6 @@ pub proof fn items_are_valid(steps: [Step], items: [Item], samples: [Sample], sc
     every start in 0..end { totals_fit(items, start, end) }
   } by {
     totals_match(steps, items, samples, scale, start, end)
-    prove totals_fit_at(samples, scale, steps[end - 1].last)
   }
 }
 
@@ -125,11 +102,8 @@ proof fn permitted_match(
     == is_permitted(samples, scale, min_width, options, steps[start].first, steps[end - 1].last)
 
   all_in_order(steps, samples, scale)
-  items_are_valid(steps, items, samples, scale)
   totals_match(steps, items, samples, scale, start, end)
   dropouts_match(steps, samples, scale, options, start, end)
-  prove totals_fit(items, start, end)
-  prove is_departure(samples, steps[start].first)
 }
 
 proof fn misses_match(
@@ -217,7 +191,6 @@ pub proof fn ride_answer_is_best(
     totals_match(steps, items, samples, scale, best.start, best.end)
     permitted_match(steps, items, samples, scale, min_width, options, made, best.start, best.end)
     misses_match(steps, samples, picks, given_picks, best.start, best.end)
-    prove is_true_of(samples, scale, given)
   }
 
   prove every last in 0..samples.size {
