@@ -40,7 +40,8 @@ It prints:
 ```
 
 demo/main.stet is a longer example, which starts from fractional samples. Build it with
-`stet build demo/main.stet -o tmp/demo`, and run `tmp/demo`.
+`stet build demo/main.stet -o tmp/demo`, and run `tmp/demo`. If your samples have stops or gaps, see
+[Searching a ride](#searching-a-ride).
 
 ## Calls
 
@@ -78,12 +79,94 @@ The options can be left out:
 A call fails with a `Problem` if a width isn't positive, a barrier is outside the items, or any run
 of items has a total beyond ±(2^63 - 1). `items_between` also fails on a scale that isn't positive
 and finite, and on a sample that isn't finite or is too large. Its rounded positions have to rise,
-so first drop any sample that rounds to the same position as the one before, as when standing still.
+so it refuses a stop. To allow stops, search the ride itself, as below.
 
 If several things are wrong, a search names the first item at fault, and its width before a total
 that ends with it. If the items are valid, it names the first barrier in the list that's outside
 them. `items_between` names the scale first, and then reads the samples in order. It checks each
 sample, and then the width and the totals of the item that ends there.
+
+## Searching a ride
+
+You can also search samples as they were recorded, with limits and answers in their own units:
+
+```stet
+import local/densest { RideOptions, Sample }
+
+fn main() {
+  // Miles and feet. The altimeter drifts by 96 feet during a stop at mile 2.
+  ride = [
+    Sample { position: 0.0, level: 104.0 },
+    Sample { position: 1.0, level: 134.0 },
+    Sample { position: 2.0, level: 194.0 },
+    Sample { position: 2.0, level: 290.0 },
+    Sample { position: 3.0, level: 370.0 },
+    Sample { position: 4.5, level: 430.0 },
+  ]
+
+  if densest.best_in_ride(ride, scale: 1000.0, min_width: 2.0) is some(climb) {
+    Console.print("{climb.amount} ft in {climb.width} miles, samples {climb.first} to {climb.last}")
+  }
+
+  // Now there's a junction at the stop.
+  options = RideOptions { barriers: [:point(2.0)] }
+  for pick in densest.top_in_ride(ride, scale: 1000.0, min_width: 2.0, count: 5, options: options) {
+    Console.print("{pick.average()} ft a mile, from mile {pick.from} to {pick.to}")
+  }
+}
+```
+
+It prints:
+
+```text
+140 ft in 2 miles, samples 1 to 4
+56 ft a mile, from mile 2 to 4.5
+45 ft a mile, from mile 0 to 2
+```
+
+| Call | What it returns | Time for n samples |
+|-|-|-|
+| `best_in_ride(samples, scale, min_width, options)` | The best stretch, or none if no stretch is permitted | O(n) |
+| `top_in_ride(samples, scale, min_width, count, options)` | Up to `count` stretches, each the best that shares no step with an earlier one | O(n log n), for any count |
+| `best_for_each_in_ride(samples, scale, min_widths, options)` | What `best_in_ride` gives for each minimum width, in the order given | At most O(n) for each |
+
+Add the time to sort the barriers and the minimum widths. On a million samples, with or without many
+stops and barriers, `best_in_ride` took under 0.2 s, and `top_in_ride` at most 1.5 s to pick until
+nothing was left.
+
+- A step joins two neighboring samples. A stretch is consecutive whole steps, and has positive
+  width. Ties go as they do for items.
+- Each width and position that you give is scaled and rounded as `items_between` rounds a sample,
+  and the search compares those whole numbers exactly.
+- A sample whose position or level is NaN is missing, and is passed over. The rest keep their indexes.
+- Neighboring samples whose positions are equal, as given, make a stop. A stretch may run through
+  one, and a change of level there is drift, which counts in no stretch. A stretch that begins at a
+  stop names its last sample, and one that ends there names its first.
+- A stop's first and last levels are rounded like any others, so each stop that drifts can add up to
+  one scaled unit to the rounding error in a stretch's amount.
+- A `RideStretch` runs from sample `first` to sample `last`, whose positions as given are `from` and
+  `to`. Its `amount`, `width` and `average()` are in the samples' units. They're the nearest floats
+  to what its exact totals give, and those are `whole_amount` and `whole_width`, in scaled units.
+
+| `RideOptions` | Default | Meaning |
+|-|-|-|
+| `goal` | `:highest` | Whether the `:highest` or the `:lowest` average is best |
+| `max_width` | none | The most that a stretch's width may be |
+| `longest_step` | none | A step that's wider than this is a dropout, and is in no stretch. One across missing samples counts at its full width |
+| `barriers` | `[]` | No stretch has a `:point(at)` strictly inside it, or overlaps a `:range(from, to)`. It may begin or end at a point or an edge. Barriers may overlap, come in any order, and lie outside the recording |
+
+A call fails with a `RideProblem`, which names the first thing that's wrong, in this order:
+
+1. The scale isn't positive and finite.
+2. A sample is at fault, and the first is named by its index in your list. It's infinite or too large
+   for the scale; or its position falls; or it has moved but rounds to the same position, so the
+   scale is too coarse; or it ends a run of steps whose total is beyond ±(2^63 - 1).
+3. A minimum width, then the maximum, and then the longest step, isn't finite or is too large for
+   the scale.
+4. A barrier is at fault, and the first is named by its index in your list. It isn't finite or is too
+   large for the scale, or it's a range that ends before it begins.
+
+A recording that never moves is valid, and has no stretch.
 
 ## What's proved
 
@@ -105,7 +188,19 @@ These hold for every input to `items_between`:
   two ends.
 - The items that it returns are valid for any search.
 
-And for all four calls:
+These hold for every input to the three searches of a ride:
+
+- `best_in_ride`, and each answer of `best_for_each_in_ride`, is what a check of every permitted
+  stretch of the recording would give, with whole totals compared exactly and ties settled as above.
+  It's none only if nothing is permitted.
+- No stretch crosses a barrier or a dropout, or breaks the width limits, as these are once rounded.
+- An answer names the right samples of a stop, and gives their positions as given. Its whole totals
+  are those of its steps, with no drift in them.
+- Raising the rounded minimum width never improves the best average.
+- Each pick of `top_in_ride` is the best that shares no step with an earlier one. It returns no more
+  than `count`, and fewer only if nothing is left.
+
+And for all seven calls:
 
 - A call fails exactly when its input has one of the problems above, and names the first of them,
   with the right index.
@@ -113,21 +208,28 @@ And for all four calls:
 
 ### Where the proofs stop
 
-- The claims mean what rules.stet and sample_rules.stet define, and a mistake in a definition would
-  get past them. So the tests also compare all four calls with slow, plain versions in model.tests.
+- The claims mean what rules.stet, sample_rules.stet and ride_rules.stet define, and a mistake in a
+  definition would get past them. So the tests also compare all seven calls with slow, plain
+  versions in model.tests and ride_model.tests.
 - The claims round a sample by the same formula as the code. If its product with the scale is at
   most 10^12, the result is proved to be within 0.501 of that. Rounding beyond that, and which way a
   half goes, are only tested, against exact arithmetic.
+- A higher number is proved never to round to fewer units, if both products are under 2^52. Beyond
+  that it's only tested. Two things rest on this: that a higher minimum as given never helps, and
+  that a range that's in order as given is never refused as backward.
 - The search is exact for the rounded items, and not for the samples. Rounding may reorder two
-  stretches, or move one across a width limit, so choose a scale that keeps the digits that matter.
+  stretches, or move one across a width limit or a ride's barrier, so choose a scale that keeps the
+  digits that matter.
 
 ## What's only tested
 
 - What `average()` returns, and that a denser stretch never has a lower one.
-- The options' defaults, and the wording of each `Problem`.
+- A `RideStretch`'s `amount` and `width`, which are its whole totals divided by the scale.
+- That repeating a sample of a ride, or inserting a missing one, changes nothing but the indexes.
+- The options' defaults, and the wording of each `Problem` and `RideProblem`.
 - The running times. test/growth.sh counts each call's work at two sizes, and fails if it grows much
-  faster than the table says. test/large.stet runs each call on a million items.
-- That the package works once another project has added it, and that the example above prints what
-  it says (test/added.sh).
+  faster than the tables say. test/large.stet runs each call on a million items or samples.
+- That the package works once another project has added it, and that the examples above print what
+  they say (test/added.sh).
 
 `stet prove --thorough` checks the proofs, and `stet test --thorough --scripts` runs all the tests.

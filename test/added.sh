@@ -1,5 +1,5 @@
 #!/bin/sh
-# Adds the package to a new project, as README.md says to, and runs README.md's example there.
+# Adds the package to a new project, as README.md says to, and runs README.md's examples there.
 #
 # An import from the root, such as `/rules`, only fails once the package is in another project.
 
@@ -10,19 +10,25 @@ project=$(mktemp -d)
 trap 'rm -rf "$project"' EXIT
 cd "$project"
 
-# Prints what's in README.md's code blocks of one language.
+# Prints README.md's code block of one language and number, counting from 1.
 readme_block() {
-  sed -n "/^\`\`\`$1\$/,/^\`\`\`\$/p" "$package/README.md" | sed '/^```/d'
+  awk -v opening="\`\`\`$1" -v wanted="$2" '
+    /^```/ { is_inside = ($0 == opening && ++count == wanted); next }
+    is_inside
+  ' "$package/README.md"
 }
 
 stet new . tool empty
 stet add "$package" local/densest
 
-# This also reaches the modules that the example doesn't import, such as proved.stet.
+# This also reaches the modules that the examples don't import, such as proved.stet.
 stet check deps/local.densest
 
-readme_block stet > src/main.stet
-readme_block text > expected.txt
-test -s expected.txt
-stet run > printed.txt
-diff expected.txt printed.txt
+count=$(grep -c '^```stet$' "$package/README.md")
+for example in $(seq "$count"); do
+  readme_block stet "$example" > src/main.stet
+  readme_block text "$example" > expected.txt
+  test -s expected.txt
+  stet run > printed.txt
+  diff expected.txt printed.txt
+done
