@@ -2,6 +2,9 @@
 
 ## Open questions about the spec
 These are about searching a ride. The owner has settled the earlier ones as built.
+- **May rounding errors add up across stops?** They can, by up to one scaled unit for each stop that
+  drifts, since every sample is rounded before the drift is taken out. Rule 7 is about items made
+  from samples, which have no stops. The alternative is to take the drift out first, and then round.
 - **What's wrong with a position that falls, but rounds to the same as the one before?** It's
   refused as falling, and not as too coarse, since no scale would mend it.
 - **Is a range backward as given, or once it's rounded?** As given. One that's in order, and whose
