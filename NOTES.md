@@ -1,22 +1,18 @@
 # Notes
 
 ## Open questions about the spec
-These are about searching a ride. The owner has settled the earlier ones as built.
-- **May rounding errors add up across stops?** They can, by up to one scaled unit for each stop that
-  drifts, since every sample is rounded before the drift is taken out. Rule 7 is about items made
-  from samples, which have no stops. The alternative is to take the drift out first, and then round.
-- **What's wrong with a position that falls, but rounds to the same as the one before?** It's
-  refused as falling, and not as too coarse, since no scale would mend it.
-- **Is a range backward as given, or once it's rounded?** As given. One that's in order, and whose
-  ends round to the same position, acts as a point.
-- **Can drift make a total too large?** No, since it counts in no stretch. But each sample of a stop
-  still has to be finite and to fit the scale.
-- **Is a sample with one NaN and one infinite value missing, or refused?** It's missing.
+These are about joining a ride's picks. The owner has settled the earlier ones as built.
+- **May a joined stretch cross a barrier or a dropout, or be wider than the maximum?** No. The ticket
+  joins any pick that's near enough, but it doesn't set rule 2 aside. So a pick whose joining would
+  break that rule starts a new stretch, which later picks may join. A caller who limits the width of
+  picks therefore limits the joined stretches too, and two of those may touch.
+- **Is a joining distance below 0 as given, or once it's rounded?** Once it's rounded, like any width.
+  At a scale of 1000, -0.0004 counts as 0, and joins picks that touch.
 
 ## Rules that must always hold
 1. The stretch I get is the one I'd find by checking every permitted stretch, of my items or of my
    recording, with averages compared exactly. I get nothing only if no stretch is permitted.
-2. No stretch crosses a barrier or a dropout, or breaks my width limits.
+2. No stretch, joined or not, crosses a barrier or a dropout, or breaks my width limits.
 3. A stretch's amount and width are the true totals of its items, or of its steps.
 4. Raising the minimum width never improves the best average, exactly or as `average()` shows it.
 5. Further stretches never share an item or a step, and each is the best that the earlier ones left.
@@ -27,6 +23,9 @@ These are about searching a ride. The owner has settled the earlier ones as buil
 9. Drift during a stop counts in no stretch.
 10. Repeating a sample of a ride, or inserting a missing one, changes nothing in any answer but the
     indexes.
+11. When picks are joined, every pick lies inside exactly one of the listed stretches, and no two of
+    those share a step.
+12. A joined stretch's amount and width are the true totals of all its steps, between picks too.
 
 ## Other rules
 - A minimum width of 0 or less allows any stretch that isn't empty.
@@ -43,5 +42,12 @@ These are about searching a ride. The owner has settled the earlier ones as buil
 - A ride's widths and barriers are checked even if it never moves.
 - Two samples at the same position make a stop even if there are missing ones between them. 0 and -0
   are the same position.
+- A sample with one NaN and one infinite value is missing.
+- A position that falls is refused as falling, even if it rounds to the same as the one before.
+- A range that's backward as given is refused. One that's in order, and whose ends round to the same
+  position, acts as a point.
+- Drift can't make a total too large. But each sample of a stop still has to be finite and to fit the
+  scale.
+- A joining distance is checked even if there are no picks to join.
 - A sample's product with the scale counts as a half if it's one in floats, as 0.15 at a scale of 10
   is. It's too large if it doesn't fit in an Int, either exactly or as a float.
