@@ -14,6 +14,7 @@ import ./rules { is_best, is_best_left, is_first_problem, is_valid_input }
 import ./sample_rules { are_items_between, are_valid_samples, is_first_sample_problem }
 import ./search/barriers { sections_between }
 import ./search/input
+import ./search/joins
 import ./search/picks
 import ./search/proofs/answers { answer_is_best, answer_is_best_left }
 import ./search/samples as sampling
@@ -301,4 +302,27 @@ pub fn top_in_ride(
   }
 
   answers
+}
+
+// Returns the picks of `top_in_ride` in the order that they were ridden, and joins each to the
+// stretch before it if it begins within `joining_distance` of that one's end. A joined stretch
+// takes in the steps between its picks. A pick isn't joined if the stretch would then cross a
+// barrier or a dropout, or be wider than the maximum.
+pub fn joined_top_in_ride(
+  samples: [Sample],
+  scale: F64,
+  min_width: F64,
+  count: Int,
+  joining_distance: F64,
+  options: RideOptions = RideOptions {},
+) -> List<RideStretch> fails RideProblem {
+  steps = steps_of(samples, scale)
+  whole_min = min_width_in_units(min_width, scale)
+  whole_options = options_for(steps, options, scale)
+  distance = sampling.scaled(joining_distance, scale) else fail :joining_distance_out_of_range
+  items = ride_steps.items_of(steps)
+  found = top(items, whole_min, count, whole_options) catch _ { panic("a ride's items are valid") }
+
+  joined = joins.join(items, whole_options, found, distance)
+  joined.map(it => ride_answer.in_samples(it, steps, samples, scale))
 }

@@ -1,7 +1,7 @@
 import random
 import ./densest {
   Goal, RideBarrier, RideOptions, RideProblem, RideStretch, Sample, best_for_each_in_ride,
-  best_in_ride, top_in_ride,
+  best_in_ride, joined_top_in_ride, top_in_ride,
 }
 import ./ride_model
 
@@ -199,6 +199,116 @@ test "whole samples at a whole scale come back whole, however large they are" (s
     found = best_in_ride(samples_of([(0.0, 0.0), (size, -size)]), scale, 0.0)
     expect summary(found) == (0, 1, -size, size) and found?.average() == -1.0
   }
+}
+
+// Miles and feet. At a minimum width of 1, its first five picks are 7 to 9, 1 to 2, 3 to 4, 0 to 1,
+// and 5 to 6.
+const long_climb = samples_of([
+  (0.0, 100.0),
+  (1.0, 160.0),
+  (2.0, 240.0),
+  (2.0, 290.0),
+  (3.0, 360.0),
+  (3.5, 350.0),
+  (4.5, 400.0),
+  (6.0, 310.0),
+  (6.5, nan),
+  (7.0, 410.0),
+  (8.0, 350.0),
+])
+
+fn joined(
+  count: Int,
+  distance: F64,
+  options: RideOptions = RideOptions {},
+) -> List<(Int, Int, F64, F64)?> {
+  joined_top_in_ride(long_climb, 1000.0, 1.0, count, distance, options).map(it => summary(it))
+}
+
+test "picks that touch are joined, even at a stop, and without its drift" {
+  distance = each(0.0, 0.4)
+  expect joined(5, distance) == [(0, 4, 210.0, 3.0), (5, 6, 50.0, 1.0), (7, 9, 100.0, 1.0)]
+
+  climb = joined_top_in_ride(long_climb, 1000.0, 1.0, 5, distance)[0]
+  expect climb.average() == 70.0
+  expect climb == RideStretch {
+    first: 0,
+    last: 4,
+    from: 0.0,
+    to: 3.0,
+    amount: 210.0,
+    width: 3.0,
+    whole_amount: 210_000,
+    whole_width: 3000,
+  }
+}
+
+test "a joined stretch takes in a dip that's no wider than the rounded distance" {
+  expect joined(5, each(0.5, 0.4996)) == [(0, 6, 250.0, 4.5), (7, 9, 100.0, 1.0)]
+  expect joined(5, 1.5) == [(0, 9, 260.0, 7.0)]
+}
+
+test "the count limits the picks before any are joined" {
+  expect joined(3, 0.0) == [(1, 4, 150.0, 2.0), (7, 9, 100.0, 1.0)]
+  expect joined(2, 4.0) == [(1, 9, 200.0, 6.0)]
+  expect joined(each(0, -1), 4.0).is_empty()
+}
+
+test "below a distance of 0, the picks come back unchanged, in the order that they were ridden" {
+  stretches = joined_top_in_ride(long_climb, 1000.0, 1.0, 5, each(-1.0, -0.0005))
+  expect stretches.map(it => (it.first, it.last)) == [(0, 1), (1, 2), (3, 4), (5, 6), (7, 9)]
+  expect stretches == top_in_ride(long_climb, 1000.0, 1.0, 5).sorted_by(it => it.first)
+}
+
+test "a negative distance that rounds to 0 counts as 0" {
+  expect joined(5, each(-0.0, -0.0004)) == joined(5, 0.0)
+}
+
+test "descents are joined too" {
+  options = RideOptions { goal: :lowest }
+  expect joined(2, 1.0, options) == [(6, 10, -50.0, 3.5)]
+  expect joined(2, 0.9, options) == [(6, 7, -90.0, 1.5), (9, 10, -60.0, 1.0)]
+}
+
+test "picks aren't joined across a barrier, even if they touch" {
+  expect joined(5, 1.5, RideOptions { barriers: [:point(2.0)] })
+    == [(0, 2, 140.0, 2.0), (3, 9, 120.0, 5.0)]
+
+  barrier = each(RideBarrier.point(3.0), :point(3.2), :point(3.5), :range(3.1, 3.4))
+  expect joined(5, 1.5, RideOptions { barriers: [barrier] })
+    == [(0, 4, 210.0, 3.0), (5, 9, 60.0, 3.5)]
+}
+
+test "picks aren't joined across a dropout" {
+  expect joined(5, 1.5, RideOptions { longest_step: 1.5 }) == [(0, 9, 260.0, 7.0)]
+  expect joined(5, 1.5, RideOptions { longest_step: 1.4 })
+    == [(0, 6, 250.0, 4.5), (7, 9, 100.0, 1.0)]
+}
+
+test "a pick that would take a stretch past the maximum width starts a new one" {
+  expect joined(5, 1.5, RideOptions { max_width: 7.0 }) == [(0, 9, 260.0, 7.0)]
+  expect joined(5, 1.5, RideOptions { max_width: 2.5 })
+    == [(0, 2, 140.0, 2.0), (3, 6, 110.0, 2.5), (7, 9, 100.0, 1.0)]
+}
+
+test "a joining distance that isn't finite or is too large is refused, after any other problem" {
+  bad = each(nan, F64.infinity(), -F64.infinity(), 1e16, -1e16)
+  count = each(0, 5)
+  expect joined(count, bad) fails :joining_distance_out_of_range
+  expect joined_top_in_ride([], 1000.0, 1.0, count, bad) fails :joining_distance_out_of_range
+  expect joined_top_in_ride(long_climb, 0.0, 1.0, count, bad) fails :scale_out_of_range
+  expect joined_top_in_ride(long_climb, 0.1, 1.0, count, bad) fails :scale_too_coarse(1)
+  expect joined_top_in_ride(long_climb, 1000.0, nan, count, bad) fails :min_width_out_of_range
+  expect joined(count, bad, RideOptions { barriers: [:range(4.0, 3.0)] }) fails :range_backward(0)
+}
+
+test "a joined stretch's totals may be the largest that fit" {
+  least = F64(Int.min_value())
+  samples = samples_of([(least, least), (-1024.0, -1024.0), (-1.0, -1.0)])
+  options = RideOptions { goal: each(Goal.all) }
+  expect joined_top_in_ride(samples, 1.0, 0.0, 2, 0.0, options)
+      .map(it => (it.whole_amount, it.whole_width))
+    == [(Int.max_value(), Int.max_value())]
 }
 
 data Case { samples: List<Sample>, scale: F64, min_width: F64, options: RideOptions }

@@ -29,6 +29,7 @@ pub type RideProblem =
   | longest_step_out_of_range
   | barrier_out_of_range(Int)
   | range_backward(Int)
+  | joining_distance_out_of_range
 
 pub RideProblem is Shown {
   fn text(self) -> LogLine {
@@ -43,6 +44,8 @@ pub RideProblem is Shown {
       :longest_step_out_of_range => "the longest step isn't finite, or is too large for the scale"
       :barrier_out_of_range(index) => "barrier {index} isn't finite, or is too large for the scale"
       :range_backward(index) => "barrier {index} ends before it begins"
+      :joining_distance_out_of_range =>
+        "the joining distance isn't finite, or is too large for the scale"
     }
   }
 }
