@@ -362,6 +362,23 @@ test "each further stretch is the best that the earlier ones left" (seed: Int) {
   }
 }
 
+test "joined picks match the model, and each pick is inside exactly one of them" (seed: Int) {
+  var rng = random.new(seed)
+  for _ in 0..5 {
+    Case { samples, scale, min_width, options } = Case(edit rng)
+
+    // Narrow picks leave more to join, and a low count leaves gaps between them.
+    least = if rng.chance(0.5) { min_width } else { 0.0 }
+    count = rng.below(12)
+    distance = F64(rng.between(-2, 32)) / 16.0
+    stretches = joined_top_in_ride(samples, scale, least, count, distance, options)
+    expect stretches == ride_model.joined_picks(samples, scale, least, count, distance, options)
+    for pick in top_in_ride(samples, scale, least, count, options) {
+      expect stretches.count(it => it.first <= pick.first and pick.last <= it.last) == 1
+    }
+  }
+}
+
 test "each of many minimum widths matches the model, and a higher one is never better" (seed: Int) {
   var rng = random.new(seed)
   Case { samples, scale, options, .. } = Case(edit rng)
@@ -381,11 +398,15 @@ test "each of many minimum widths matches the model, and a higher one is never b
   }
 }
 
-// What all three searches answer for these samples, with the indexes left out.
+// What all four searches answer for these samples, with the indexes left out.
 fn Case.answers_for(self, samples: [Sample]) -> List<RideStretch?> {
   var answers = best_for_each_in_ride(samples, @scale, [0.0, 1.0, 2.0], @options)
   answers.push(best_in_ride(samples, @scale, @min_width, @options))
   for pick in top_in_ride(samples, @scale, @min_width, 99, @options) { answers.push(pick) }
+  for stretch in joined_top_in_ride(samples, @scale, 0.0, 6, 0.75, @options) {
+    answers.push(stretch)
+  }
+
   answers.map(answer => answer.map(it => RideStretch { ..it, first: 0, last: 0 }))
 }
 
@@ -439,9 +460,9 @@ test "every two barriers on a short ride match the model" {
   }
 }
 
-type Outcome = found(RideStretch?) | refused(RideProblem)
+type Outcome<T> = found(T) | refused(RideProblem)
 
-fn outcome_of(search: fn() -> RideStretch? fails RideProblem) -> Outcome {
+fn outcome_of<T>(search: fn() -> T fails RideProblem) -> Outcome<T> {
   :found(search() catch problem { return :refused(problem) })
 }
 
@@ -458,6 +479,22 @@ test "any input gives the model's stretch or its problem" (
 ) {
   expect ends_as_model_does(samples, scale, min_width, options)
   expect ends_as_model_does(ride, 1000.0, min_width, options)
+}
+
+test "any input gives the model's joined picks or its problem" (
+  samples: List<Sample>,
+  scale: F64,
+  min_width: F64,
+  count: Int,
+  distance: F64,
+  options: RideOptions,
+) {
+  expect outcome_of(() => joined_top_in_ride(samples, scale, min_width, count, distance, options))
+    == outcome_of(
+      () => ride_model.joined_picks(samples, scale, min_width, count, distance, options)
+    )
+  expect outcome_of(() => joined_top_in_ride(long_climb, 1000.0, 1.0, count, distance, options))
+    == outcome_of(() => ride_model.joined_picks(long_climb, 1000.0, 1.0, count, distance, options))
 }
 
 test "every four odd samples give the model's stretch or its problem" {

@@ -29,6 +29,34 @@ pub fn all_picks(
   picks
 }
 
+// Goes along the ride, and joins a pick that's near enough if that makes a permitted stretch.
+pub fn joined_picks(
+  samples: [Sample],
+  scale: F64,
+  min_width: F64,
+  count: Int,
+  joining_distance: F64,
+  options: RideOptions,
+) -> List<RideStretch> fails RideProblem {
+  picks = all_picks(samples, scale, min_width, options)
+  allowed = permitted(samples, scale, min_width, options)
+  distance = nearest(joining_distance, scale) else fail :joining_distance_out_of_range
+
+  var stretches = List<RideStretch>()
+  for pick in picks.first_items(max(count, 0)).sorted_by(it => it.first) {
+    if stretches.last() is some(before)
+        and whole(pick.from, scale) - whole(before.to, scale) <= distance
+        and allowed.first_where(it => it.first == before.first and it.last == pick.last)
+          is some(both) {
+      stretches[stretches.size - 1] = both
+    } else {
+      stretches.push(pick)
+    }
+  }
+
+  stretches
+}
+
 // Keeps the first stretch that has the best average.
 fn best_of(stretches: [RideStretch], options: RideOptions) -> RideStretch? {
   var found: RideStretch? = none
@@ -115,7 +143,7 @@ fn crosses(barrier: RideBarrier, start: Int, end: Int, scale: F64) -> Bool {
 }
 
 fn whole(position: F64, scale: F64) -> Int {
-  nearest(position, scale) else panic("the barriers were checked")
+  nearest(position, scale) else panic("the barriers and the samples were checked")
 }
 
 // Rounds each sample that isn't missing, and compares it with every earlier one.
