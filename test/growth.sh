@@ -25,6 +25,7 @@ tries() {
       given="$items; ride = recording_of(items); options = Obstacles.$obstacles.options(n)"
       echo "$given; _ = densest.best_in_ride(ride, 10.0, 2.0, options)"
       echo "$given; _ = densest.top_in_ride(ride, 10.0, 2.0, n, options)"
+      echo "$given; _ = densest.joined_top_in_ride(ride, 10.0, 2.0, n, 1e9, options)"
       echo "$given; _ = densest.best_for_each_in_ride(ride, 10.0, [1.0, 2.0, 4.0], options)"
     done
 

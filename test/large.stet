@@ -116,6 +116,8 @@ fn run_ride(shape: Shape, items: [Item], obstacles: Obstacles) {
   picks = densest.top_in_ride(recording, 10.0, 2.0, count: item_count, options: options)
   after_top = Clock.monotonic()
   answers = densest.best_for_each_in_ride(recording, 10.0, [2.0, 4.0, 8.0, 16.0], options)
+  after_widths = Clock.monotonic()
+  joined = densest.joined_top_in_ride(recording, 10.0, 2.0, item_count, 1e9, options)
   finished = Clock.monotonic()
 
   if best is none or picks.first() != best or answers[0] != best { panic("the searches disagree") }
@@ -123,9 +125,17 @@ fn run_ride(shape: Shape, items: [Item], obstacles: Obstacles) {
     panic("the recording and its items disagree")
   }
 
+  if obstacles == :clear and joined.size != 1 { panic("nothing should keep these picks apart") }
+  if joined.first()?.first != picks.map(it => it.first).min()
+      or joined.last()?.last != picks.map(it => it.last).max() {
+    panic("the joined stretches don't span the picks")
+  }
+
   times =
     "best {(after_best - started).ms()} ms, {picks.size} picks {(after_top - after_best).ms()} ms"
-  Console.print("{shape} ride, {obstacles}: {times}, 4 widths {(finished - after_top).ms()} ms")
+  widths = "4 widths {(after_widths - after_top).ms()} ms"
+  joining = "{joined.size} joined {(finished - after_widths).ms()} ms"
+  Console.print("{shape} ride, {obstacles}: {times}, {widths}, {joining}")
 }
 
 fn main() {
