@@ -6,7 +6,7 @@ must not panic
 
 import ./ride/answer as ride_answer
 import ./ride/limits as ride_limits { min_width_in_units, options_for }
-import ./ride/proofs { items_are_valid, ride_answer_is_best }
+import ./ride/proofs { items_are_valid, picks_agree, ride_answer_is_best, ride_picks_are_joined }
 import ./ride/request
 import ./ride/steps as ride_steps { steps_of }
 import ./ride_rules { fits_scale }
@@ -316,13 +316,59 @@ pub fn joined_top_in_ride(
   joining_distance: F64,
   options: RideOptions = RideOptions {},
 ) -> List<RideStretch> fails RideProblem {
+  spec widths_fit = fits_scale(min_width, scale)
+  spec can_pick = ride_rules.is_valid_input(samples, scale, widths_fit, options)
+  claim terminates
+  claim succeeds == (can_pick and fits_scale(joining_distance, scale))
+  claim if fails problem {
+    if can_pick {
+      problem is :joining_distance_out_of_range
+    } else {
+      ride_rules.is_first_problem(samples, scale, widths_fit, options, problem)
+    }
+  }
+
+  claim if succeeds {
+    top_in_ride(samples, scale, min_width, count, options) returns picked
+      and ride_rules.are_joined(
+        samples, scale, min_width, joining_distance, options, picked, result,
+      )
+  }
+
   steps = steps_of(samples, scale)
   whole_min = min_width_in_units(min_width, scale)
   whole_options = options_for(steps, options, scale)
   distance = sampling.scaled(joining_distance, scale) else fail :joining_distance_out_of_range
   items = ride_steps.items_of(steps)
+  proof items_are_valid(steps, items, samples, scale)
   found = top(items, whole_min, count, whole_options) catch _ { panic("a ride's items are valid") }
 
   joined = joins.join(items, whole_options, found, distance)
-  joined.map(it => ride_answer.in_samples(it, steps, samples, scale))
+  answers = joined.map(it => ride_answer.in_samples(it, steps, samples, scale))
+
+  prove if top_in_ride(samples, scale, min_width, count, options) returns picked {
+    ride_rules.are_joined(samples, scale, min_width, joining_distance, options, picked, answers)
+  } by {
+    if top_in_ride(samples, scale, min_width, count, options) returns picked {
+      picks_agree(
+        steps,
+        items,
+        samples,
+        scale,
+        min_width,
+        count,
+        options,
+        whole_options,
+        found,
+        picked,
+        max(found.size, picked.size),
+      )
+      ride_picks_are_joined(
+        steps, items, samples, scale, min_width, joining_distance, options, whole_options, found,
+        picked, joined, answers,
+      )
+    }
+  }
+
+  answers
 }

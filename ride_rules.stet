@@ -316,3 +316,62 @@ pub spec fn is_best_left(
     }
   }
 }
+
+pub spec fn is_inside(pick: RideStretch, stretch: RideStretch) -> Bool {
+  stretch.first <= pick.first and pick.last <= stretch.last
+}
+
+// Of all the picks, `next` is the one that's ridden after `pick`.
+pub spec fn follows(picks: [RideStretch], pick: RideStretch, next: RideStretch) -> Bool {
+  pick.last <= next.first and misses_all(picks, pick.last, next.first)
+}
+
+// The stretches are in the order that they were ridden, and share no step.
+pub spec fn are_in_ride_order(stretches: [RideStretch]) -> Bool {
+  every later in 0..stretches.size {
+    every earlier in 0..later { stretches[earlier].last <= stretches[later].first }
+  }
+}
+
+// Each pick is inside a stretch, and each stretch begins and ends where a pick does.
+pub spec fn are_made_of(picks: [RideStretch], stretches: [RideStretch]) -> Bool {
+  (every pick in picks {
+    any stretch in stretches { is_inside(pick, stretch) }
+  })
+    and (every stretch in stretches {
+      any pick in picks { pick.first == stretch.first }
+    })
+    and (every stretch in stretches {
+      any pick in picks { pick.last == stretch.last }
+    })
+}
+
+// The stretches are what the picks are joined into. A stretch goes on from one pick to the next
+// exactly when that's near enough, and the stretch is still permitted with it.
+pub spec fn are_joined(
+  samples: [Sample],
+  scale: F64,
+  min_width: F64,
+  distance: F64,
+  options: RideOptions,
+  picks: [RideStretch],
+  stretches: [RideStretch],
+) -> Bool {
+  are_in_ride_order(stretches)
+    and are_made_of(picks, stretches)
+    and (every stretch in stretches {
+      is_true_of(samples, scale, stretch)
+        and is_permitted(samples, scale, min_width, options, stretch.first, stretch.last)
+    })
+    and every stretch in stretches {
+      every pick in picks {
+        every next in picks {
+          if is_inside(pick, stretch) and follows(picks, pick, next) {
+            is_inside(next, stretch)
+              == (width_between(samples, scale, pick.last, next.first) <= whole(distance, scale)
+                and is_permitted(samples, scale, min_width, options, stretch.first, next.last))
+          }
+        }
+      }
+    }
+}

@@ -1,11 +1,13 @@
 // Carries what the searches prove about items over to the caller's samples.
 
 import ../ride_rules {
-  amount_between, is_arrival, is_as_good, is_best_left, is_departure, is_dropout, is_over,
-  is_permitted, is_true_of, is_valid_recording, misses_all, totals_fit_at, whole, width_between,
+  amount_between, are_in_ride_order, are_joined, are_made_of, follows, is_inside, is_arrival,
+  is_as_good, is_best_left, is_departure, is_dropout, is_over, is_permitted, is_true_of,
+  is_valid_recording, misses_all, totals_fit_at, whole, width_between,
 }
 import ../rules { amount_of, are_valid, totals_fit, width_of }
 import ../search/input { Item, Options, Sample }
+import ../search/joins
 import ../search/stretch { Stretch }
 import ./answer { RideStretch, is_in_samples }
 import ./limits { are_options_for }
@@ -208,5 +210,227 @@ pub proof fn ride_answer_is_best(
     if found is some(best) and answer is some(given) {
       as_good_match(steps, items, samples, scale, options, best, given, start, end)
     }
+  }
+}
+
+spec fn are_in_samples(
+  found: [Stretch],
+  steps: [Step],
+  samples: [Sample],
+  given: [RideStretch],
+) -> Bool {
+  found.size == given.size
+    and every at in 0..found.size { is_in_samples(found[at], steps, samples, given[at]) }
+}
+
+// Only one stretch is the best that's left, so the items and the samples have the same next pick.
+proof fn next_picks_agree(
+  steps: [Step],
+  items: [Item],
+  samples: [Sample],
+  scale: F64,
+  min_width: F64,
+  options: RideOptions,
+  made: Options,
+  picks: [Stretch],
+  given_picks: [RideStretch],
+  found: Stretch?,
+  answer: RideStretch?,
+) {
+  require describe(steps, items, samples, scale), are_options_for(steps, options, scale, made)
+  require are_in_samples(picks, steps, samples, given_picks)
+  require rules.is_best_left(items, whole(min_width, scale), made, picks, found)
+  require is_best_left(samples, scale, min_width, options, given_picks, answer)
+  claim if found is some(best) {
+    answer is some(given) and is_in_samples(best, steps, samples, given)
+  } else {
+    answer is none
+  }
+
+  all_in_order(steps, samples, scale)
+  if found is some(best) {
+    // No claim is about the floats `amount` and `width`, so any will do.
+    first = steps[best.start].first
+    last = steps[best.end - 1].last
+    mapped = RideStretch {
+      first,
+      last,
+      from: samples[first].position,
+      to: samples[last].position,
+      amount: 0.0,
+      width: 0.0,
+      whole_amount: best.amount,
+      whole_width: best.width,
+    }
+
+    ride_answer_is_best(
+      steps, items, samples, scale, min_width, options, made, picks, given_picks, found, mapped,
+    )
+    prove answer is some(given) and given.first == mapped.first and given.last == mapped.last
+  } else {
+    ride_answer_is_best(
+      steps, items, samples, scale, min_width, options, made, picks, given_picks, none, none,
+    )
+  }
+}
+
+// The picks of `top` and those of `top_in_ride` are the same, as far as `stop`.
+pub proof fn picks_agree(
+  steps: [Step],
+  items: [Item],
+  samples: [Sample],
+  scale: F64,
+  min_width: F64,
+  count: Int,
+  options: RideOptions,
+  made: Options,
+  picks: [Stretch],
+  given_picks: [RideStretch],
+  stop: Int,
+) {
+  require describe(steps, items, samples, scale), are_options_for(steps, options, scale, made)
+  require 0 <= stop <= max(picks.size, given_picks.size) <= max(count, 0)
+  require every at, pick in picks {
+    rules.is_best_left(items, whole(min_width, scale), made, picks[..at], pick)
+  }
+
+  require every at, pick in given_picks {
+    is_best_left(samples, scale, min_width, options, given_picks[..at], pick)
+  }
+
+  require picks.size >= count
+    or rules.is_best_left(items, whole(min_width, scale), made, picks, none)
+  require given_picks.size >= count
+    or is_best_left(samples, scale, min_width, options, given_picks, none)
+  claim stop <= min(picks.size, given_picks.size)
+    and every at in 0..stop { is_in_samples(picks[at], steps, samples, given_picks[at]) }
+  decreases stop
+
+  if stop > 0 {
+    at = stop - 1
+    picks_agree(
+      steps, items, samples, scale, min_width, count, options, made, picks, given_picks, at,
+    )
+    next_picks_agree(
+      steps,
+      items,
+      samples,
+      scale,
+      min_width,
+      options,
+      made,
+      picks[..at],
+      given_picks[..at],
+      picks.get(at),
+      given_picks.get(at),
+    )
+  }
+}
+
+// The steps `start..end` lie between two picks, and there may be none.
+proof fn gaps_match(
+  steps: [Step],
+  items: [Item],
+  samples: [Sample],
+  scale: F64,
+  start: Int,
+  end: Int,
+) {
+  require describe(steps, items, samples, scale), 0 < start <= end < steps.size
+  claim width_of(items, start, end)
+    == width_between(samples, scale, steps[start - 1].last, steps[end].first)
+
+  if start < end { totals_match(steps, items, samples, scale, start, end) }
+}
+
+// A stretch that has a pick in it is wide enough, since the pick is.
+proof fn holding_a_pick_is_wide_enough(
+  steps: [Step],
+  items: [Item],
+  samples: [Sample],
+  scale: F64,
+  min_width: F64,
+  options: RideOptions,
+  made: Options,
+  pick: Stretch,
+  start: Int,
+  end: Int,
+) {
+  require describe(steps, items, samples, scale), are_options_for(steps, options, scale, made)
+  require rules.is_sound(items, whole(min_width, scale), made, pick)
+  require 0 <= start <= pick.start, pick.end <= end <= steps.size
+  claim rules.is_permitted(items, 0, made, start, end)
+    == is_permitted(samples, scale, min_width, options, steps[start].first, steps[end - 1].last)
+
+  totals_match(steps, items, samples, scale, start, end)
+  totals_match(steps, items, samples, scale, pick.start, pick.end)
+  prove width_of(items, pick.start, pick.end) <= width_of(items, start, end)
+  permitted_match(steps, items, samples, scale, min_width, options, made, start, end)
+}
+
+pub proof fn ride_picks_are_joined(
+  steps: [Step],
+  items: [Item],
+  samples: [Sample],
+  scale: F64,
+  min_width: F64,
+  distance: F64,
+  options: RideOptions,
+  made: Options,
+  picks: [Stretch],
+  given_picks: [RideStretch],
+  joined: [Stretch],
+  answers: [RideStretch],
+) {
+  require describe(steps, items, samples, scale), are_options_for(steps, options, scale, made)
+  require every pick in picks { rules.is_sound(items, whole(min_width, scale), made, pick) }
+  require joins.are_joined(items, made, picks, whole(distance, scale), joined)
+  require are_in_samples(picks, steps, samples, given_picks)
+  require are_in_samples(joined, steps, samples, answers)
+  claim are_joined(samples, scale, min_width, distance, options, given_picks, answers)
+
+  all_in_order(steps, samples, scale)
+  prove are_in_ride_order(answers)
+  prove are_made_of(given_picks, answers)
+  prove every at, answer in answers {
+    is_true_of(samples, scale, answer)
+      and is_permitted(samples, scale, min_width, options, answer.first, answer.last)
+  } by {
+    stretch = joined[at]
+    pick = picks[picks.find_where(it => it.start == stretch.start) else 0]
+    prove pick.start == stretch.start and pick.end <= stretch.end
+    totals_match(steps, items, samples, scale, stretch.start, stretch.end)
+    holding_a_pick_is_wide_enough(
+      steps, items, samples, scale, min_width, options, made, pick, stretch.start, stretch.end,
+    )
+  }
+
+  prove every at, answer in answers {
+    every one, pick in given_picks {
+      every other, next in given_picks {
+        if is_inside(pick, answer) and follows(given_picks, pick, next) {
+          is_inside(next, answer)
+            == (width_between(samples, scale, pick.last, next.first) <= whole(distance, scale)
+              and is_permitted(samples, scale, min_width, options, answer.first, next.last))
+        }
+      }
+    }
+  } by {
+    prove joins.is_inside(picks[one], joined[at]) and picks[one].end <= picks[other].start
+    prove rules.misses_all(picks, picks[one].end, picks[other].start)
+    prove is_inside(next, answer) == joins.is_inside(picks[other], joined[at])
+    gaps_match(steps, items, samples, scale, picks[one].end, picks[other].start)
+    holding_a_pick_is_wide_enough(
+      steps,
+      items,
+      samples,
+      scale,
+      min_width,
+      options,
+      made,
+      picks[other],
+      joined[at].start,
+      picks[other].end,
+    )
   }
 }
