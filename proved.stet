@@ -2,9 +2,9 @@
 
 import ./densest {
   Item, Options, RideOptions, Sample, best, best_for_each, best_for_each_in_ride, best_in_ride,
-  items_between, top, top_in_ride,
+  items_between, joined_top_in_ride, top, top_in_ride,
 }
-import ./ride_rules { climb_to, is_present, previous, whole }
+import ./ride_rules { climb_to, is_inside, is_present, previous, whole }
 import ./rules { amount_of, are_valid, lead, totals_fit, width_of }
 import ./sample_rules { are_items_between, is_valid_scale, level_at, position_at, units_of }
 
@@ -165,6 +165,55 @@ pub proof fn a_rides_picks_are_apart_and_in_order(
         picks[later].whole_amount,
         picks[later].whole_width,
       ) >= 0
+  }
+}
+
+// Joining never loses a pick, or shows one twice.
+pub proof fn each_pick_is_in_one_joined_stretch(
+  samples: [Sample],
+  scale: F64,
+  min_width: F64,
+  count: Int,
+  distance: F64,
+  options: RideOptions,
+) {
+  claim if top_in_ride(samples, scale, min_width, count, options) returns picks
+      and joined_top_in_ride(
+        samples, scale, min_width, count, distance, options,
+      ) returns stretches {
+    every pick in picks {
+      (any stretch in stretches { is_inside(pick, stretch) }) and every later in 0..stretches.size {
+        every earlier in 0..later {
+          not (is_inside(pick, stretches[earlier]) and is_inside(pick, stretches[later]))
+        }
+      }
+    }
+  }
+}
+
+// However far the joining distance reaches, no stretch runs through a place that the caller barred,
+// or is wider than they allowed.
+pub proof fn joining_keeps_to_the_limits(
+  samples: [Sample],
+  scale: F64,
+  min_width: F64,
+  count: Int,
+  distance: F64,
+  options: RideOptions,
+  at: Size,
+) {
+  claim if top_in_ride(samples, scale, min_width, count, options) returns _
+      and joined_top_in_ride(samples, scale, min_width, count, distance, options) returns stretches
+      and stretches.get(at) is some(stretch) {
+    from = whole(stretch.from, scale)
+    to = whole(stretch.to, scale)
+    (if options.max_width is some(most) { to - from <= whole(most, scale) })
+      and every barrier in options.barriers {
+        match barrier {
+          :point(place) => whole(place, scale) <= from or to <= whole(place, scale)
+          :range(low, high) => whole(high, scale) <= from or to <= whole(low, scale)
+        }
+      }
   }
 }
 
