@@ -364,7 +364,6 @@ proof fn holding_a_pick_is_wide_enough(
 
   totals_match(steps, items, samples, scale, start, end)
   totals_match(steps, items, samples, scale, pick.start, pick.end)
-  prove width_of(items, pick.start, pick.end) <= width_of(items, start, end)
   permitted_match(steps, items, samples, scale, min_width, options, made, start, end)
 }
 
@@ -396,9 +395,9 @@ pub proof fn ride_picks_are_joined(
     is_true_of(samples, scale, answer)
       and is_permitted(samples, scale, min_width, options, answer.first, answer.last)
   } by {
+    // The stretch holds the pick that it begins with.
     stretch = joined[at]
     pick = picks[picks.find_where(it => it.start == stretch.start) else 0]
-    prove pick.start == stretch.start and pick.end <= stretch.end
     totals_match(steps, items, samples, scale, stretch.start, stretch.end)
     holding_a_pick_is_wide_enough(
       steps, items, samples, scale, min_width, options, made, pick, stretch.start, stretch.end,

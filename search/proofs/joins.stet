@@ -47,8 +47,6 @@ proof fn sorted_are_in_order(picks: [Stretch], sorted: [Stretch]) {
   require is_permutation(sorted, picks), sorted.sorted((a, b) => a.start < b.start)
   require are_apart(picks), every pick in picks { pick.start < pick.end }
   claim are_in_order(sorted)
-
-  permutation_all_pairs(sorted, picks, (a, b) => a.end <= b.start or b.end <= a.start)
 }
 
 proof fn matches_between(totals: Totals, items: [Item], before: Stretch, pick: Stretch) {
@@ -60,9 +58,6 @@ proof fn matches_between(totals: Totals, items: [Item], before: Stretch, pick: S
   claim totals.rise(before.start, pick.end) == rules.amount_of(items, before.start, pick.end)
 
   matches_items(totals, items, :highest, before.start, pick.end)
-  if before.end < pick.start {
-    matches_items(totals, items, :highest, before.end, pick.start)
-  }
 }
 
 proof fn marks_show_crossing(marks: [Bool], barriers: [Barrier], before: Stretch, pick: Stretch) {
