@@ -128,11 +128,12 @@ It prints:
 |-|-|-|
 | `best_in_ride(samples, scale, min_width, options)` | The best stretch, or none if no stretch is permitted | O(n) |
 | `top_in_ride(samples, scale, min_width, count, options)` | Up to `count` stretches, each the best that shares no step with an earlier one | O(n log n), for any count |
+| `joined_top_in_ride(samples, scale, min_width, count, joining_distance, options)` | The picks of `top_in_ride`, [joined](#joining-picks), in the order that they were ridden | O(n log n), for any count |
 | `best_for_each_in_ride(samples, scale, min_widths, options)` | What `best_in_ride` gives for each minimum width, in the order given | At most O(n) for each |
 
 Add the time to sort the barriers and the minimum widths. On a million samples, with or without many
-stops and barriers, `best_in_ride` took under 0.2 s, and `top_in_ride` at most 1.5 s to pick until
-nothing was left.
+stops and barriers, `best_in_ride` took under 0.2 s, and `top_in_ride` about 1.5 s at most to pick
+until nothing was left. Joining the picks added about 0.1 s at most.
 
 - A step joins two neighboring samples. A stretch is consecutive whole steps, and has positive
   width. Ties go as they do for items.
@@ -165,8 +166,53 @@ A call fails with a `RideProblem`, which names the first thing that's wrong, in 
    the scale.
 4. A barrier is at fault, and the first is named by its index in your list. It isn't finite or is too
    large for the scale, or it's a range that ends before it begins.
+5. The joining distance isn't finite or is too large for the scale.
 
 A recording that never moves is valid, and has no stretch.
+
+### Joining picks
+
+A long climb often fills several picks, which touch or have a short dip between them.
+`joined_top_in_ride` gives it back as one stretch:
+
+```stet
+import local/densest { Sample }
+
+fn main() {
+  // Miles and feet. The first climb has a dip of half a mile.
+  ride = [
+    Sample { position: 0.0, level: 100.0 },
+    Sample { position: 1.0, level: 160.0 },
+    Sample { position: 2.0, level: 240.0 },
+    Sample { position: 2.5, level: 230.0 },
+    Sample { position: 3.5, level: 280.0 },
+    Sample { position: 5.0, level: 190.0 },
+    Sample { position: 6.0, level: 290.0 },
+  ]
+
+  climbs = densest.joined_top_in_ride(
+    ride, scale: 1000.0, min_width: 1.0, count: 4, joining_distance: 0.5,
+  )
+  for climb in climbs { Console.print("{climb.amount} ft, from mile {climb.from} to {climb.to}") }
+}
+```
+
+It prints:
+
+```text
+180 ft, from mile 0 to 3.5
+100 ft, from mile 5 to 6
+```
+
+- The picks are those of `top_in_ride`, so `count` limits them before any are joined.
+- Going along the ride, a pick is joined to the stretch before it if it begins no more than
+  `joining_distance` after that ends. So several picks may become one.
+- A joined stretch keeps to your options, like any other. If joining a pick would take it across a
+  barrier or a dropout, or past `max_width`, that pick starts a new stretch, even if the two touch.
+- A joined stretch runs from the first sample of its first pick to the last sample of its last, and
+  its totals include the steps between them. A pick that joins no other comes back unchanged.
+- The distance is in the samples' units, and is scaled and rounded like any width. If that gives 0,
+  only picks that touch are joined, even at a stop. If it gives less, none are.
 
 ## What's proved
 
@@ -188,7 +234,7 @@ These hold for every input to `items_between`:
   two ends.
 - The items that it returns are valid for any search.
 
-These hold for every input to the three searches of a ride:
+These hold for every input to `best_in_ride`, `top_in_ride` and `best_for_each_in_ride`:
 
 - `best_in_ride`, and each answer of `best_for_each_in_ride`, is what a check of every permitted
   stretch of the recording would give, with whole totals compared exactly and ties settled as above.
@@ -200,7 +246,17 @@ These hold for every input to the three searches of a ride:
 - Each pick of `top_in_ride` is the best that shares no step with an earlier one. It returns no more
   than `count`, and fewer only if nothing is left.
 
-And for all seven calls:
+These hold for every input to `joined_top_in_ride`:
+
+- Each pick of `top_in_ride` lies inside exactly one stretch. The stretches are in the order that
+  they were ridden, share no step, and each begins and ends where a pick does.
+- A pick is joined to the stretch before it exactly when it's within the rounded joining distance,
+  and the joined stretch keeps to the options.
+- No stretch crosses a barrier or a dropout, or breaks the width limits, as these are once rounded.
+- A stretch gives its samples' positions as given. Its whole totals are those of all its steps, with
+  no drift in them.
+
+And for all eight calls:
 
 - A call fails exactly when its input has one of the problems above, and names the first of them,
   with the right index.
@@ -209,7 +265,7 @@ And for all seven calls:
 ### Where the proofs stop
 
 - The claims mean what rules.stet, sample_rules.stet and ride_rules.stet define, and a mistake in a
-  definition would get past them. So the tests also compare all seven calls with slow, plain
+  definition would get past them. So the tests also compare all eight calls with slow, plain
   versions in model.tests and ride_model.tests.
 - The claims round a sample by the same formula as the code. If its product with the scale is at
   most 10^12, the result is proved to be within 0.501 of that. Rounding beyond that, and which way a
