@@ -234,27 +234,30 @@ These hold for every input to `items_between`:
   two ends.
 - The items that it returns are valid for any search.
 
-These hold for every input to `best_in_ride`, `top_in_ride` and `best_for_each_in_ride`:
+The rules for a ride are about its samples and limits once they're rounded, and a stretch's totals
+here are its `whole_amount` and `whole_width`. These hold for every input to `best_in_ride`,
+`top_in_ride` and `best_for_each_in_ride`:
 
 - `best_in_ride`, and each answer of `best_for_each_in_ride`, is what a check of every permitted
-  stretch of the recording would give, with whole totals compared exactly and ties settled as above.
+  stretch of the recording would give, with averages compared exactly and ties settled as above.
   It's none only if nothing is permitted.
-- No stretch crosses a barrier or a dropout, or breaks the width limits, as these are once rounded.
-- An answer names the right samples of a stop, and gives their positions as given. Its whole totals
-  are those of its steps, with no drift in them.
-- Raising the rounded minimum width never improves the best average.
+- No stretch crosses a barrier or a dropout, or breaks the width limits.
+- A stretch that begins at a stop names its last sample, and one that ends there names its first.
+- A stretch's `from` and `to` are its end samples' positions, unrounded. Its totals are those of its
+  steps, with no drift in them.
+- Raising the minimum width never improves the best average.
 - Each pick of `top_in_ride` is the best that shares no step with an earlier one. It returns no more
   than `count`, and fewer only if nothing is left.
 
-These hold for every input to `joined_top_in_ride`:
+These hold in the same way for every input to `joined_top_in_ride`:
 
 - Each pick of `top_in_ride` lies inside exactly one stretch. The stretches are in the order that
   they were ridden, share no step, and each begins and ends where a pick does.
-- A pick is joined to the stretch before it exactly when it's within the rounded joining distance,
-  and the joined stretch keeps to the options.
-- No stretch crosses a barrier or a dropout, or breaks the width limits, as these are once rounded.
-- A stretch gives its samples' positions as given. Its whole totals are those of all its steps, with
-  no drift in them.
+- A pick is joined to the stretch before it exactly when it's within the joining distance, and the
+  joined stretch keeps to the options.
+- No stretch crosses a barrier or a dropout, or breaks the width limits.
+- A stretch's `from` and `to` are its end samples' positions, unrounded. Its totals are those of all
+  its steps, between picks too, with no drift in them.
 
 And for all eight calls:
 
@@ -264,18 +267,19 @@ And for all eight calls:
 
 ### Where the proofs stop
 
+- The search is exact for the rounded numbers, and not for the ones that you gave. Rounding may
+  reorder two stretches, or put one on the other side of a width limit, a barrier, the longest step
+  or the joining distance. On a ride, rounding errors can also add up, by up to one scaled unit for
+  each stop that drifts. So choose a scale that keeps the digits that matter.
+- Rounding itself is proved only in part. A number that's at most 10^12 once it's scaled is proved
+  to move by at most 0.501 of a scaled unit. Larger numbers, and which way a half goes, are only
+  tested, against exact arithmetic.
+- Rounding is proved never to swap the order of two numbers, if both are under 2^52 once they're
+  scaled. Beyond that it's only tested. That order is why raising a ride's minimum never helps, and
+  why a range that's in order is never refused as backward.
 - The claims mean what rules.stet, sample_rules.stet and ride_rules.stet define, and a mistake in a
   definition would get past them. So the tests also compare all eight calls with slow, plain
   versions in model.tests and ride_model.tests.
-- The claims round a sample by the same formula as the code. If its product with the scale is at
-  most 10^12, the result is proved to be within 0.501 of that. Rounding beyond that, and which way a
-  half goes, are only tested, against exact arithmetic.
-- A higher number is proved never to round to fewer units, if both products are under 2^52. Beyond
-  that it's only tested. Two things rest on this: that a higher minimum as given never helps, and
-  that a range that's in order as given is never refused as backward.
-- The search is exact for the rounded items, and not for the samples. Rounding may reorder two
-  stretches, or move one across a width limit or a ride's barrier, so choose a scale that keeps the
-  digits that matter.
 
 ## What's only tested
 
