@@ -26,6 +26,7 @@ These are about joining a ride's picks. The owner has settled the earlier ones a
 11. When picks are joined, every pick lies inside exactly one of the listed stretches, and no two of
     those share a step.
 12. A joined stretch's amount and width are the true totals of all its steps, between picks too.
+13. My program can be released under `must not panic`, whichever calls it makes.
 
 ## Other rules
 - A minimum width of 0 or less allows any stretch that isn't empty.

@@ -291,5 +291,7 @@ And for all eight calls:
   faster than the tables say. test/large.stet runs each call on a million items or samples.
 - That the package works once another project has added it, and that the examples above print what
   they say (test/added.sh).
+- That a program under `must not panic` can be released, whichever calls it makes
+  (test/released.sh). Its release proves again that they can't panic.
 
 `stet prove --thorough` checks the proofs, and `stet test --thorough --scripts` runs all the tests.

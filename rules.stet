@@ -4,6 +4,9 @@
 import ./search/input { Barrier, Goal, Item, Options, Problem }
 import ./search/stretch { Stretch }
 
+// It's a constant so that a `proved require` can use it. AGENTS.md says why those can't call code.
+pub const max_total = Int.max_value()
+
 pub spec fn amount_of(items: [Item], start: Int, end: Int) -> Int {
   if 0 <= start <= end <= items.size { items[start..end].sum(item => item.amount) } else { 0 }
 }
@@ -20,8 +23,8 @@ pub spec fn are_valid(items: [Item]) -> Bool {
 }
 
 pub spec fn totals_fit(items: [Item], start: Int, end: Int) -> Bool {
-  most = Int.max_value()
-  width_of(items, start, end) <= most and -most <= amount_of(items, start, end) <= most
+  width_of(items, start, end) <= max_total
+    and -max_total <= amount_of(items, start, end) <= max_total
 }
 
 pub spec fn is_in_range(barrier: Barrier, item_count: Int) -> Bool {

@@ -4,6 +4,7 @@ import ../ride_rules {
   amount_between, climb_to, is_arrival, is_first_recording_problem, is_present, is_valid_before,
   is_valid_recording, previous, totals_fit_at,
 }
+import ../rules { max_total }
 import ../sample_rules { level_at, position_at, units_of }
 import ../search/input { Item, Sample }
 import ../search/samples { scaled }
@@ -138,7 +139,7 @@ pub spec fn are_items_of(steps: [Step], items: [Item]) -> Bool {
 
 // Each step has a positive width that fits in an Int, and starts where the one before ended.
 pub spec fn is_path(steps: [Step]) -> Bool {
-  (every step in steps { 0 < step.to - step.from <= Int.max_value() })
+  (every step in steps { 0 < step.to - step.from <= max_total })
     and (every at in 1..steps.size { steps[at - 1].to == steps[at].from })
     and every later in 0..steps.size {
       every earlier in 0..later { steps[earlier].to <= steps[later].from }

@@ -38,7 +38,7 @@ pub fn pick(totals: Totals, sections: [Span], limits: Limits, count: Int) -> Lis
   }
 
   // Picks only make a window's best worse, so a candidate that's out of date can wait for its turn.
-  var picks = List<Stretch>(), is_taken = List.filled(totals.item_count(), false)
+  var picks = List<Stretch>(), is_taken = List.filled(totals.size(), false)
   while picks.size < count {
     invariant is_sound(queue.items(), totals, sections, limits)
     invariant is_complete(queue.items(), totals, sections, limits, picks)
@@ -95,7 +95,6 @@ fn goes_before(a: Candidate, b: Candidate) -> Bool { beats(a.stretch, b.stretch)
 // Queues the best stretch of each window that has one.
 fn enqueue(edit queue: Heap<Candidate>, totals: Totals, windows: [Span], limits: Limits) {
   proved require every window in windows { window.end <= totals.item_count() }
-  proved require is_heap(queue.items(), goes_before)
   claim has_added(old queue.items(), queue.items(), totals, windows, limits)
   claim adds_nothing_stale(old queue.items(), queue.items(), windows)
 

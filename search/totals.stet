@@ -77,7 +77,8 @@ fn toward(goal: Goal, amount: Int) -> i128 {
   }
 }
 
-pub fn Totals.item_count(self) -> Size { @points.size - 1 }
+// `item_count`, for code that runs.
+pub fn Totals.size(self) -> Size { @points.size - 1 }
 
 pub fn Totals.width(self, start: Size, end: Size) -> Int {
   proved require start <= end <= @item_count()
@@ -109,6 +110,8 @@ pub fn Totals.restored(self, stretch: Stretch) -> Stretch {
 
   Stretch { ..stretch, amount: Int(toward(@goal, stretch.amount)) }
 }
+
+pub spec fn Totals.item_count(self) -> Int { @points.size - 1 }
 
 // The width of the items `start..end`.
 pub spec fn Totals.run(self, start: Int, end: Int) -> Int {

@@ -57,7 +57,8 @@ spec fn is_complete(
   }
 }
 
-// The queue has lost nothing, and has gained just the best stretch of each window that has one.
+// The queue has lost nothing, and has gained just the best stretch of each window that has one. If
+// it was in order, it still is.
 spec fn has_added(
   original: [Candidate],
   queue: [Candidate],
@@ -76,7 +77,7 @@ spec fn has_added(
       or any queued in queue { queued.window == window }
   }
 
-  is_heap(queue, goes_before)
+  (not is_heap(original, goes_before) or is_heap(queue, goes_before))
     and has_nothing_else
     and has_each_window
     and every queued in original { queue.has(queued) }
