@@ -110,6 +110,59 @@ test "a step across a missing sample counts at its full width, and may be exactl
   expect best_in_ride(ride, 1000.0, 0.0, RideOptions { longest_step: each(0.0, -1.0) }) is none
 }
 
+// Sample i is at position i / 3.
+fn in_thirds(levels: [F64]) -> List<Sample> {
+  List.filled_by(levels.size, at => Sample { position: F64(at) / 3.0, level: levels[at] })
+}
+
+const a_third_at_most = RideOptions { longest_step: 1.0 / 3.0 }
+
+test "even steps that are as wide as the longest aren't dropouts" {
+  short = in_thirds([0.0, 10.0, 20.0, 30.0])
+  expect summary(best_in_ride(short, 1000.0, 1.0, a_third_at_most)) == (0, 3, 30.0, 1.0)
+
+  long = in_thirds(List.filled_by(3001, at => F64(at % 7)))
+  scale = each(1e3, 1e6, 1e12)
+  found = best_in_ride(long, scale, 1.0, a_third_at_most)
+  expect found?.first == 8 and found?.last == 13 and found?.amount == 5.0
+  expect best_for_each_in_ride(long, scale, [1.0], a_third_at_most) == [found]
+}
+
+test "among even steps, only the one across a missing sample is a dropout" {
+  samples = in_thirds([0.0, 10.0, 20.0, nan, 90.0, 100.0, 105.0])
+  expect top_in_ride(samples, 1000.0, 0.6, 9, a_third_at_most)
+      .map(it => (it.first, it.last, it.amount, it.whole_width))
+    == [(0, 2, 20.0, 667), (4, 6, 15.0, 667)]
+}
+
+test "picks are joined across an even step" {
+  samples = in_thirds([0.0, 10.0, 10.0, 20.0])
+  expect joined_top_in_ride(samples, 1000.0, 0.3, 2, 0.4, a_third_at_most).map(it => summary(it))
+    == [(0, 3, 20.0, 1.0)]
+}
+
+// The whole width of a ride of one step, or none if that's a dropout.
+fn lone_step(from: F64, to: F64, scale: F64, longest_step: F64?) -> Int? {
+  samples = samples_of([(from, 0.0), (to, 10.0)])
+  best_in_ride(samples, scale, 0.0, RideOptions { longest_step })?.whole_width
+}
+
+test "a step is judged by its own width, but counts in a total by its rounded ends" {
+  expect lone_step(1.0004, 1.5008, 1000.0, 0.5004) == 501
+  expect lone_step(1.0006, 1.5014, 1000.0, 0.5) is none
+}
+
+test "a step's own width is at least one unit" {
+  expect lone_step(1.0004, 1.0006, 1000.0, 0.0) is none
+  expect lone_step(1.0004, 1.0006, 1000.0, 0.001) == 1
+}
+
+test "a whole step's own width is exact, even if no float holds it" {
+  far = (1 << 53) + 2
+  expect lone_step(1.0, F64(far), 1.0, F64(far - 2)) is none
+  expect lone_step(1.0, F64(far), 1.0, F64(far)) == far - 1
+}
+
 // Whether the barrier lets a stretch run from position 1 to position 3, through a sample at 2.
 fn lets_through(barrier: RideBarrier) -> Bool {
   samples = samples_of([(1.0, 0.0), (2.0, 0.0), (3.0, 0.0)])
