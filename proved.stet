@@ -4,7 +4,7 @@ import ./densest {
   Item, Options, RideOptions, Sample, best, best_for_each, best_for_each_in_ride, best_in_ride,
   items_between, joined_top_in_ride, top, top_in_ride,
 }
-import ./ride_rules { climb_to, is_inside, is_present, previous, whole }
+import ./ride_rules { climb_to, is_dropout, is_inside, is_present, previous, whole }
 import ./rules { amount_of, are_valid, lead, totals_fit, width_of }
 import ./sample_rules { are_items_between, is_valid_scale, level_at, position_at, units_of }
 
@@ -215,6 +215,51 @@ pub proof fn joining_keeps_to_the_limits(
         }
       }
   }
+}
+
+// The step that ends at this sample is exactly as wide as `width`. It takes both tests to show that
+// subtracting lost nothing.
+spec fn has_width(samples: [Sample], at: Int, width: F64) -> Bool {
+  is_present(samples, at)
+    and samples.get(previous(samples, at)) is some(before)
+    and before.position < samples[at].position
+    and identical(samples[at].position - before.position, width)
+    and samples[at].position - width == before.position
+    and before.position + width == samples[at].position
+}
+
+// Two steps of the same width are treated alike, wherever they lie, and even in different rides.
+pub proof fn equal_steps_are_treated_alike(
+  samples: [Sample],
+  at: Int,
+  other_samples: [Sample],
+  other_at: Int,
+  width: F64,
+  scale: F64,
+  options: RideOptions,
+) {
+  require has_width(samples, at, width), has_width(other_samples, other_at, width)
+  claim is_dropout(samples, scale, options, at)
+    == is_dropout(other_samples, scale, options, other_at)
+}
+
+// Rounding never makes a dropout of a step that the caller allowed, unless it leaves no limit above
+// 0. From 2^52 units up, that's only tested.
+pub proof fn allowed_steps_are_never_dropouts(
+  samples: [Sample],
+  at: Int,
+  width: F64,
+  scale: F64,
+  longest: F64,
+  options: RideOptions,
+) {
+  require is_valid_scale(scale), has_width(samples, at, width), width <= longest
+  require options.longest_step is some(given) and identical(given, longest)
+  require whole(longest, scale) > 0
+  require (width * scale).abs() < F64(1 << 52), (longest * scale).abs() < F64(1 << 52)
+  claim not is_dropout(samples, scale, options, at)
+
+  rounding_keeps_order(width, longest, scale)
 }
 
 // However far the altimeter drifts, a flat ride never shows a climb or a descent.

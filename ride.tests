@@ -142,8 +142,8 @@ test "picks are joined across an even step" {
 }
 
 // The whole width of a ride of one step, or none if that's a dropout.
-fn lone_step(from: F64, to: F64, scale: F64, longest_step: F64?) -> Int? {
-  samples = samples_of([(from, 0.0), (to, 10.0)])
+fn lone_step(from: F64, to: F64, scale: F64, longest_step: F64, rise: F64 = 10.0) -> Int? {
+  samples = samples_of([(from, 0.0), (to, rise)])
   best_in_ride(samples, scale, 0.0, RideOptions { longest_step })?.whole_width
 }
 
@@ -162,6 +162,50 @@ test "a whole step's own width is exact, even if no float holds it" {
   expect lone_step(1.0, F64(far), 1.0, F64(far - 2)) is none
   expect lone_step(1.0, F64(far), 1.0, F64(far)) == far - 1
 }
+
+test "a step is a dropout by its width, wherever it lies" (seed: Int) {
+  var rng = random.new(seed)
+
+  // These are in 1024ths, so moving a step leaves its width exactly as it was.
+  width = F64(rng.between(128, 2048)) / 1024.0
+  longest = width + F64(rng.between(-2, 2)) / 1024.0
+  scale = 9.0 + 999.0 * rng.float()
+  is_dropout = lone_step(0.0, width, scale, longest) is none
+  for _ in 0..20 {
+    from = F64(rng.between(-99_999, 99_999)) / 1024.0
+    expect (lone_step(from, from + width, scale, longest) is none) == is_dropout
+  }
+}
+
+test "a step that's no wider than the longest is never a dropout, at any size" (seed: Int) {
+  var rng = random.new(seed)
+  for bits in 3..=60 {
+    scale = (1.0 + rng.float()).ldexp(rng.between(-900, 900))
+    size = 1.0.ldexp(bits) / scale
+    from = (4.0 * rng.float() - 2.0) * size
+    to = from + (1.0 + rng.float()) * size
+
+    // A difference in floats may fall short of the true one, but the next float up can't.
+    longest = F64.from_bits((to - from).bits() + 1)
+    expect lone_step(from, to, scale, longest, rise: 0.0) is not none
+  }
+}
+
+test "a whole step at a whole scale is a dropout just if it's wider than the longest" (seed: Int) {
+  var rng = random.new(seed)
+  for bits in 1..=60 {
+    scale = F64(rng.between(1, 1 << min(60 - bits, 53)))
+    from = F64(rng.between(-1 << bits, 0) >> rng.below(bits))
+    to = F64(rng.between(1, 1 << bits))
+    for nudge in [-1, 0, 1] {
+      longest = to - from + F64(nudge << max(bits - 53, 0))
+      is_wider = exactly(to) - exactly(from) > exactly(longest)
+      expect (lone_step(from, to, scale, longest) is none) == is_wider
+    }
+  }
+}
+
+fn exactly(whole: F64) -> Int { whole.to_int() else panic("it fits") }
 
 // Whether the barrier lets a stretch run from position 1 to position 3, through a sample at 2.
 fn lets_through(barrier: RideBarrier) -> Bool {

@@ -107,7 +107,7 @@ fn permitted(
 
       width = last.position - first.position
       if width < least or (most is some(limit) and width > limit) { continue }
-      if longest is some(limit) and has_dropout(kept[start..=end], limit) { continue }
+      if longest is some(limit) and has_dropout(kept[start..=end], limit, scale) { continue }
       if options.barriers.any(it => crosses(it, first.position, last.position, scale)) { continue }
 
       amount = Int(amount_of(kept[start..=end]))
@@ -127,12 +127,28 @@ fn permitted(
   stretches
 }
 
-fn has_dropout(run: [Kept], longest: Int) -> Bool {
+fn has_dropout(run: [Kept], longest: Int, scale: F64) -> Bool {
   for at in 1..run.size {
-    if run[at].position - run[at - 1].position > longest { return true }
+    if run[at].given == run[at - 1].given { continue }
+    width = own_width(run[at - 1].given, run[at].given, scale) else return true
+    if max(width, 1) > longest { return true }
   }
 
   false
+}
+
+// The true difference between two positions, scaled and rounded as `nearest` would a float.
+pub fn own_width(from: F64, to: F64, scale: F64) -> Int? {
+  (from_top, from_bottom) = fraction_of(from)
+  (to_top, to_bottom) = fraction_of(to)
+  (scale_top, scale_bottom) = fraction_of(scale)
+  top = to_top.mul(from_bottom).sub(from_top.mul(to_bottom)).mul(scale_top)
+  bottom = to_bottom.mul(from_bottom).mul(scale_bottom)
+
+  product = try top.divide_to_float(bottom)
+  below = try product.to_int()
+  if product - F64(below) == 0.5 { return below + 1 }
+  (try top.div_rounded(bottom, :half_up)).to_int()
 }
 
 fn crosses(barrier: RideBarrier, start: Int, end: Int, scale: F64) -> Bool {
