@@ -19,7 +19,7 @@ These are about joining a ride's picks. The owner has settled the earlier ones a
 6. Bad input is refused with a reason that's true of it, and good input is never refused.
 7. Items that are made from samples are never refused by a search, and rounding errors don't add up
    along a stretch of them.
-8. Whole samples at a whole scale lose nothing to rounding.
+8. Whole samples at a whole scale lose nothing to rounding, however large they are.
 9. Drift during a stop counts in no stretch.
 10. Repeating a sample of a ride, or inserting a missing one, changes nothing in any answer but the
     indexes.
@@ -27,11 +27,15 @@ These are about joining a ride's picks. The owner has settled the earlier ones a
     those share a step.
 12. A joined stretch's amount and width are the true totals of all its steps, between picks too.
 13. My program can be released under `must not panic`, whichever calls it makes.
+14. Whether a step is a dropout depends on its width, and not on where it lies. One that's no wider
+    than my longest step is never a dropout, unless that limit rounds to 0 or less.
 
 ## Other rules
 - A minimum width of 0 or less allows any stretch that isn't empty.
 - A maximum below the minimum permits nothing. It isn't an error, since a list of minimum widths may
-  well run past the maximum. A longest step of 0 or less permits nothing either.
+  well run past the maximum. A longest step that rounds to 0 or less permits nothing either.
+- A step whose own width is too large for the scale isn't refused. It's a dropout at any longest step,
+  and is allowed if there's none.
 - A count of 0 or less gives no picks. The input is checked even then, and when no widths are given.
 - Picks may touch. Each is the best that's left, which needn't make the best set of picks overall.
   So one long climb can fill several picks, and amounts of 8, 9, 9, 8 give one pick of width 2.
@@ -51,4 +55,5 @@ These are about joining a ride's picks. The owner has settled the earlier ones a
   scale.
 - A joining distance is checked even if there are no picks to join.
 - A sample's product with the scale counts as a half if it's one in floats, as 0.15 at a scale of 10
-  is. It's too large if it doesn't fit in an Int, either exactly or as a float.
+  is. It's too large if it doesn't fit in an Int, either exactly or as a float. The same goes for the
+  product of a step's exact width, even where no float holds that width.

@@ -139,6 +139,15 @@ until nothing was left. Joining the picks added about 0.1 s at most.
   width. Ties go as they do for items.
 - Each width and position that you give is scaled and rounded as `items_between` rounds a sample,
   and the search compares those whole numbers exactly.
+- A stretch's width is the difference between its rounded ends, and so is a gap between picks. Either
+  can be off by a scaled unit, depending on where it lies. If an exact fit matters, leave a scaled
+  unit of slack in the minimum and maximum widths, and in the joining distance.
+- A dropout is judged by the step's own width instead. That's the exact difference between its two
+  positions as given, which is then scaled and rounded like any width, and counts as at least one
+  scaled unit. So steps of the same width are treated alike, wherever they lie. One that's no wider
+  than `longest_step` is never a dropout, unless that limit rounds to 0 or less. Positions such as
+  i / 3 aren't exact as floats, so their steps differ in the last digits, which a very fine scale
+  can show.
 - A sample whose position or level is NaN is missing, and is passed over. The rest keep their indexes.
 - Neighboring samples whose positions are equal, as given, make a stop. A stretch may run through
   one, and a change of level there is drift, which counts in no stretch. A stretch that begins at a
@@ -153,7 +162,7 @@ until nothing was left. Joining the picks added about 0.1 s at most.
 |-|-|-|
 | `goal` | `:highest` | Whether the `:highest` or the `:lowest` average is best |
 | `max_width` | none | The most that a stretch's width may be |
-| `longest_step` | none | A step that's wider than this is a dropout, and is in no stretch. One across missing samples counts at its full width |
+| `longest_step` | none | A step whose own width is more than this, once both are rounded, is a dropout, and is in no stretch. One across missing samples counts at its full width |
 | `barriers` | `[]` | No stretch has a `:point(at)` strictly inside it, or overlaps a `:range(from, to)`. It may begin or end at a point or an edge. Barriers may overlap, come in any order, and lie outside the recording |
 
 A call fails with a `RideProblem`, which names the first thing that's wrong, in this order:
@@ -259,6 +268,14 @@ These hold in the same way for every input to `joined_top_in_ride`:
 - A stretch's `from` and `to` are its end samples' positions, unrounded. Its totals are those of all
   its steps, between picks too, with no drift in them.
 
+These hold for dropouts in all four searches of a ride, wherever a step's width is exactly a float.
+It always is, unless the step crosses position 0 or one of its ends is over twice the other:
+
+- A step is a dropout exactly when its own width is more than the longest step, as described above.
+- Two steps of the same width are treated alike, wherever they lie.
+- A step that's no wider than the longest is never a dropout, if that limit rounds to more than 0
+  and is under 2^52 once it's scaled.
+
 And for all eight calls:
 
 - A call fails exactly when its input has one of the problems above, and names the first of them,
@@ -275,8 +292,11 @@ And for all eight calls:
   to move by at most 0.501 of a scaled unit. Larger numbers, and which way a half goes, are only
   tested, against exact arithmetic.
 - Rounding is proved never to swap the order of two numbers, if both are under 2^52 once they're
-  scaled. Beyond that it's only tested. That order is why raising a ride's minimum never helps, and
-  why a range that's in order is never refused as backward.
+  scaled. Beyond that it's only tested. That order is why raising a ride's minimum never helps, why
+  a range that's in order is never refused as backward, and why a step that's no wider than the
+  longest isn't a dropout.
+- Where no float holds a step's width, the searches are proved to go by the width that the code
+  works out. That it's the right one is only tested, against exact fractions.
 - The claims mean what rules.stet, sample_rules.stet and ride_rules.stet define, and a mistake in a
   definition would get past them. So the tests also compare all eight calls with slow, plain
   versions in model.tests and ride_model.tests.

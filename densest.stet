@@ -166,7 +166,7 @@ pub fn best_in_ride(
 
   steps = steps_of(samples, scale)
   whole_min = min_width_in_units(min_width, scale)
-  whole_options = options_for(steps, options, scale)
+  whole_options = options_for(steps, samples, options, scale)
   items = ride_steps.items_of(steps)
   proof items_are_valid(steps, items, samples, scale)
   found = best(items, whole_min, whole_options) catch _ { panic("a ride's items are valid") }
@@ -210,7 +210,7 @@ pub fn best_for_each_in_ride(
 
   steps = steps_of(samples, scale)
   whole_mins = min_widths.map(min_width => min_width_in_units(min_width, scale))
-  whole_options = options_for(steps, options, scale)
+  whole_options = options_for(steps, samples, options, scale)
   items = ride_steps.items_of(steps)
   proof items_are_valid(steps, items, samples, scale)
   found = best_for_each(items, whole_mins, whole_options) catch _ {
@@ -269,7 +269,7 @@ pub fn top_in_ride(
 
   steps = steps_of(samples, scale)
   whole_min = min_width_in_units(min_width, scale)
-  whole_options = options_for(steps, options, scale)
+  whole_options = options_for(steps, samples, options, scale)
   items = ride_steps.items_of(steps)
   proof items_are_valid(steps, items, samples, scale)
   found = top(items, whole_min, count, whole_options) catch _ { panic("a ride's items are valid") }
@@ -337,7 +337,7 @@ pub fn joined_top_in_ride(
 
   steps = steps_of(samples, scale)
   whole_min = min_width_in_units(min_width, scale)
-  whole_options = options_for(steps, options, scale)
+  whole_options = options_for(steps, samples, options, scale)
   distance = sampling.scaled(joining_distance, scale) else fail :joining_distance_out_of_range
   items = ride_steps.items_of(steps)
   proof items_are_valid(steps, items, samples, scale)

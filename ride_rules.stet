@@ -1,8 +1,9 @@
 // What the searches of a ride promise, in terms of the caller's own samples. Their claims are
-// written with these definitions, which use none of their code.
+// written with these definitions, which use none of their code but `scaled_exactly`.
 
 import ./ride/answer { RideStretch }
 import ./ride/request { RideBarrier, RideOptions, RideProblem }
+import ./ride/width { scaled_exactly }
 import ./sample_rules { has_units, is_valid_scale, level_at, position_at, units_of }
 import ./search/input { Goal, Sample }
 
@@ -215,11 +216,29 @@ pub spec fn crosses(barrier: RideBarrier, scale: F64, start: Int, end: Int) -> B
   }
 }
 
+// The difference between two positions as given, in whole units, or none if that isn't an Int. If
+// no float holds the difference, the claims take the code's word for it, which is only tested.
+pub spec fn own_width(from: F64, to: F64, scale: F64) -> Int? {
+  opaque
+
+  width = to - from
+  is_exact = to - width == from and from + width == to
+  if is_exact { units_of(width, scale) } else { scaled_exactly(from, to, scale) }
+}
+
+// A step is judged by its own width, which counts as at least one unit.
+pub spec fn is_too_long(from: F64, to: F64, longest_step: F64?, scale: F64) -> Bool {
+  longest = longest_step else return false
+  width = own_width(from, to, scale) else return true
+  max(width, 1) > whole(longest, scale)
+}
+
 // The step that ends at this sample is wider than the longest that's allowed.
 pub spec fn is_dropout(samples: [Sample], scale: F64, options: RideOptions, at: Int) -> Bool {
   is_arrival(samples, at)
-    and is_over(
-      width_between(samples, scale, previous(samples, at), at),
+    and is_too_long(
+      samples[previous(samples, at)].position,
+      samples[at].position,
       options.longest_step,
       scale,
     )

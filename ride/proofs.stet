@@ -2,15 +2,15 @@
 
 import ../ride_rules {
   amount_between, are_in_ride_order, are_joined, are_made_of, follows, is_inside, is_arrival,
-  is_as_good, is_best_left, is_departure, is_dropout, is_over, is_permitted, is_true_of,
-  is_valid_recording, misses_all, totals_fit_at, whole, width_between,
+  is_as_good, is_best_left, is_departure, is_dropout, is_permitted, is_true_of, is_valid_recording,
+  misses_all, totals_fit_at, whole, width_between,
 }
 import ../rules { amount_of, are_valid, totals_fit, width_of }
 import ../search/input { Item, Options, Sample }
 import ../search/joins
 import ../search/stretch { Stretch }
 import ./answer { RideStretch, is_in_samples }
-import ./limits { are_options_for }
+import ./limits { are_options_for, is_step_too_long }
 import ./request { RideOptions }
 import ./steps { Step, are_items_of, are_steps_before, is_path }
 
@@ -74,7 +74,7 @@ proof fn dropouts_match(
 ) {
   require are_steps_before(samples, scale, samples.size, steps), 0 <= start < end <= steps.size
   claim (every at in start..end {
-    not is_over(steps[at].to - steps[at].from, options.longest_step, scale)
+    not is_step_too_long(steps[at], samples, options.longest_step, scale)
   })
     == every at in steps[start].first + 1..=steps[end - 1].last {
       not is_dropout(samples, scale, options, at)
@@ -83,7 +83,7 @@ proof fn dropouts_match(
   all_in_order(steps, samples, scale)
   prove every step in steps {
     is_dropout(samples, scale, options, step.last)
-      == is_over(step.to - step.from, options.longest_step, scale)
+      == is_step_too_long(step, samples, options.longest_step, scale)
   }
 }
 
@@ -98,7 +98,8 @@ proof fn permitted_match(
   start: Int,
   end: Int,
 ) {
-  require describe(steps, items, samples, scale), are_options_for(steps, options, scale, made)
+  require describe(steps, items, samples, scale),
+    are_options_for(steps, samples, options, scale, made)
   require 0 <= start < end <= steps.size
   claim rules.is_permitted(items, whole(min_width, scale), made, start, end)
     == is_permitted(samples, scale, min_width, options, steps[start].first, steps[end - 1].last)
@@ -176,7 +177,8 @@ pub proof fn ride_answer_is_best(
   found: Stretch?,
   answer: RideStretch?,
 ) {
-  require describe(steps, items, samples, scale), are_options_for(steps, options, scale, made)
+  require describe(steps, items, samples, scale),
+    are_options_for(steps, samples, options, scale, made)
   require rules.is_best_left(items, whole(min_width, scale), made, picks, found)
   require picks.size == given_picks.size
   require every at, pick in picks { is_in_samples(pick, steps, samples, given_picks[at]) }
@@ -237,7 +239,8 @@ proof fn next_picks_agree(
   found: Stretch?,
   answer: RideStretch?,
 ) {
-  require describe(steps, items, samples, scale), are_options_for(steps, options, scale, made)
+  require describe(steps, items, samples, scale),
+    are_options_for(steps, samples, options, scale, made)
   require are_in_samples(picks, steps, samples, given_picks)
   require rules.is_best_left(items, whole(min_width, scale), made, picks, found)
   require is_best_left(samples, scale, min_width, options, given_picks, answer)
@@ -288,7 +291,8 @@ pub proof fn picks_agree(
   given_picks: [RideStretch],
   stop: Int,
 ) {
-  require describe(steps, items, samples, scale), are_options_for(steps, options, scale, made)
+  require describe(steps, items, samples, scale),
+    are_options_for(steps, samples, options, scale, made)
   require 0 <= stop <= max(picks.size, given_picks.size) <= max(count, 0)
   require every at, pick in picks {
     rules.is_best_left(items, whole(min_width, scale), made, picks[..at], pick)
@@ -356,7 +360,8 @@ proof fn holding_a_pick_is_wide_enough(
   start: Int,
   end: Int,
 ) {
-  require describe(steps, items, samples, scale), are_options_for(steps, options, scale, made)
+  require describe(steps, items, samples, scale),
+    are_options_for(steps, samples, options, scale, made)
   require rules.is_sound(items, whole(min_width, scale), made, pick)
   require 0 <= start <= pick.start, pick.end <= end <= steps.size
   claim rules.is_permitted(items, 0, made, start, end)
@@ -381,7 +386,8 @@ pub proof fn ride_picks_are_joined(
   joined: [Stretch],
   answers: [RideStretch],
 ) {
-  require describe(steps, items, samples, scale), are_options_for(steps, options, scale, made)
+  require describe(steps, items, samples, scale),
+    are_options_for(steps, samples, options, scale, made)
   require every pick in picks { rules.is_sound(items, whole(min_width, scale), made, pick) }
   require joins.are_joined(items, made, picks, whole(distance, scale), joined)
   require are_in_samples(picks, steps, samples, given_picks)

@@ -11,7 +11,8 @@ pub data RideOptions {
   goal: Goal = :highest,
   // The most that a stretch's width may be.
   max_width: F64? = none,
-  // A step that's wider than this is a dropout, and is in no stretch.
+  // A step that's wider than this is a dropout, and is in no stretch. It's the difference between
+  // the step's positions that's rounded, so steps of the same width are treated alike.
   longest_step: F64? = none,
   // What no stretch may cross. They may overlap, be in any order, and lie outside the recording.
   barriers: List<RideBarrier> = [],

@@ -65,7 +65,7 @@ fn rounded(sample: Sample, scale: F64) -> Rounded? {
 }
 
 // From here up, a float has no room for a half, and then it starts to skip whole numbers.
-const coarse = F64(1 << 52)
+pub const coarse = F64(1 << 52)
 
 // A measurement in whole units, or none if it isn't finite or is too large.
 pub fn scaled(number: F64, scale: F64) -> Int? {
