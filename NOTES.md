@@ -20,7 +20,8 @@ These are about joining a ride's picks. The owner has settled the earlier ones a
 7. Items that are made from samples are never refused by a search, and rounding errors don't add up
    along a stretch of them.
 8. Whole samples at a whole scale lose nothing to rounding, however large they are.
-9. Drift during a stop counts in no stretch.
+9. Drift between samples that aren't missing, and have exactly the same position, counts in no
+   stretch. Any other change of level counts in its step, since it could be a true climb.
 10. Repeating a sample of a ride, or inserting a missing one, changes nothing in any answer but the
     indexes.
 11. When picks are joined, every pick lies inside exactly one of the listed stretches, and no two of

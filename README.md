@@ -152,6 +152,14 @@ until nothing was left. Joining the picks added about 0.1 s at most.
 - Neighboring samples whose positions are equal, as given, make a stop. A stretch may run through
   one, and a change of level there is drift, which counts in no stretch. A stretch that begins at a
   stop names its last sample, and one that ends there names its first.
+- Drift is left out only between samples that aren't missing and have exactly the same position. Any
+  other change of level counts, since a true climb could give the same samples. So drift comes back
+  as a climb or a descent in two ways:
+  - The level is missing at either end of a stop. That sample is passed over, and the drift next to
+    it counts in the step that arrives at the stop, or the one that leaves.
+  - The position creeps during a stop, even by 0.001. That's a step like any other.
+- A barrier can rule out a step that you don't trust. Give a `:range` from the step's first position
+  to its last, such as `:range(1.0, 1.001)`.
 - A stop's first and last levels are rounded like any others, so each stop that drifts can add up to
   one scaled unit to the rounding error in a stretch's amount.
 - A `RideStretch` runs from sample `first` to sample `last`, whose positions as given are `from` and
@@ -253,7 +261,8 @@ here are its `whole_amount` and `whole_width`. These hold for every input to `be
 - No stretch crosses a barrier or a dropout, or breaks the width limits.
 - A stretch that begins at a stop names its last sample, and one that ends there names its first.
 - A stretch's `from` and `to` are its end samples' positions, unrounded. Its totals are those of its
-  steps, with no drift in them.
+  steps. They leave out any change of level between neighboring samples that aren't missing and have
+  exactly the same position, and no other.
 - Raising the minimum width never improves the best average.
 - Each pick of `top_in_ride` is the best that shares no step with an earlier one. It returns no more
   than `count`, and fewer only if nothing is left.
@@ -266,7 +275,7 @@ These hold in the same way for every input to `joined_top_in_ride`:
   joined stretch keeps to the options.
 - No stretch crosses a barrier or a dropout, or breaks the width limits.
 - A stretch's `from` and `to` are its end samples' positions, unrounded. Its totals are those of all
-  its steps, between picks too, with no drift in them.
+  its steps, between picks too, and leave out just the same drift.
 
 These hold for dropouts in all four searches of a ride, wherever a step's width is exactly a float.
 It always is, unless the step crosses position 0 or one of its ends is over twice the other:

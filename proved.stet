@@ -262,7 +262,8 @@ pub proof fn allowed_steps_are_never_dropouts(
   rounding_keeps_order(width, longest, scale)
 }
 
-// However far the altimeter drifts, a flat ride never shows a climb or a descent.
+// A ride never shows a climb or a descent if its level only changes between samples that aren't
+// missing and have exactly the same position, however far it drifts there.
 pub proof fn drift_is_never_a_climb(
   samples: [Sample],
   scale: F64,

@@ -50,6 +50,30 @@ test "a stretch runs through a stop, without its drift" {
   expect summary(descent) == (8, 10, -95.0, 2.0)
 }
 
+// The best mile of a flat ride, whose two middle samples are taken before and after 96 feet of
+// drift.
+fn best_around_stop(
+  before: (F64, F64),
+  after: (F64, F64),
+  take barriers: List<RideBarrier> = [],
+) -> (Int, Int, F64, F64)? {
+  samples = samples_of([(0.0, 100.0), before, after, (2.0, 196.0)])
+  summary(best_in_ride(samples, 1000.0, 1.0, RideOptions { barriers }))
+}
+
+test "drift is only left out between samples that aren't missing, at exactly the same position" {
+  expect best_around_stop((1.0, 100.0), (1.0, 196.0)) == (0, 1, 0.0, 1.0)
+  expect best_around_stop((1.0, nan), (1.0, 196.0)) == (0, 2, 96.0, 1.0)
+  expect best_around_stop((1.0, 100.0), (1.0, nan)) == (1, 3, 96.0, 1.0)
+  expect best_around_stop((1.0, 100.0), (1.001, 196.0)) == (1, 3, 96.0, 1.0)
+}
+
+test "a range rules out a step that may hold drift" {
+  expect best_around_stop((1.0, 100.0), (1.001, 196.0), [:range(1.0, 1.001)]) == (0, 1, 0.0, 1.0)
+  expect best_around_stop((1.0, nan), (1.0, 196.0), [:range(0.0, 1.0)]) == (2, 3, 0.0, 1.0)
+  expect best_around_stop((1.0, 100.0), (1.0, nan), [:range(1.0, 2.0)]) == (0, 1, 0.0, 1.0)
+}
+
 fn picks_of(
   min_width: F64,
   count: Int,
