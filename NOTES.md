@@ -1,13 +1,7 @@
 # Notes
 
 ## Open questions about the spec
-These are about joining a ride's picks. The owner has settled the earlier ones as built.
-- **May a joined stretch cross a barrier or a dropout, or be wider than the maximum?** No. The ticket
-  joins any pick that's near enough, but it doesn't set rule 2 aside. So a pick whose joining would
-  break that rule starts a new stretch, which later picks may join. A caller who limits the width of
-  picks therefore limits the joined stretches too, and two of those may touch.
-- **Is a joining distance below 0 as given, or once it's rounded?** Once it's rounded, like any width.
-  At a scale of 1000, -0.0004 counts as 0, and joins picks that touch.
+None. The owner has settled the earlier ones.
 
 ## Rules that must always hold
 1. The stretch I get is the one I'd find by checking every permitted stretch, of my items or of my
@@ -54,7 +48,8 @@ These are about joining a ride's picks. The owner has settled the earlier ones a
   position, acts as a point.
 - Drift can't make a total too large. But each sample of a stop still has to be finite and to fit the
   scale.
-- A joining distance is checked even if there are no picks to join.
+- A joining distance is checked even if there are no picks to join. Whether it's below 0 is judged
+  after rounding, so at a scale of 1000, -0.0004 joins picks that touch.
 - A sample's product with the scale counts as a half if it's one in floats, as 0.15 at a scale of 10
   is. It's too large if it doesn't fit in an Int, either exactly or as a float. The same goes for the
   product of a step's exact width, even where no float holds that width.

@@ -228,6 +228,7 @@ It prints:
   barrier or a dropout, or past `max_width`, that pick starts a new stretch, even if the two touch.
 - A joined stretch runs from the first sample of its first pick to the last sample of its last, and
   its totals include the steps between them. A pick that joins no other comes back unchanged.
+- The distance limits a dip's width and not its depth, so a joined climb may descend overall.
 - The distance is in the samples' units, and is scaled and rounded like any width. If that gives 0,
   only picks that touch are joined, even at a stop. If it gives less, none are.
 

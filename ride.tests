@@ -369,6 +369,12 @@ test "a joined stretch takes in a dip that's no wider than the rounded distance"
   expect joined(5, 1.5) == [(0, 9, 260.0, 7.0)]
 }
 
+test "a dip may be of any depth, so a joined climb may descend" {
+  samples = samples_of([(0.0, 0.0), (1.0, 50.0), (2.0, -200.0), (3.0, -150.0)])
+  expect joined_top_in_ride(samples, 1000.0, 1.0, 2, 1.0).map(it => summary(it))
+    == [(0, 3, -150.0, 3.0)]
+}
+
 test "the count limits the picks before any are joined" {
   expect joined(3, 0.0) == [(1, 4, 150.0, 2.0), (7, 9, 100.0, 1.0)]
   expect joined(2, 4.0) == [(1, 9, 200.0, 6.0)]
