@@ -40,6 +40,7 @@ pub fn best_as_starts_join(
   var best = seed
   var front: Size = 0, next: Size = first + 1
   for end in ends.start..ends.end {
+    // The hull's starts are all far enough back, and those that it has passed can't beat the best.
     invariant is_hull(totals, hull, front, next) and first <= hull[front] < next <= end
     invariant if end < ends.end { totals.run(next - 1, end) >= min_width }
     invariant has_passed(totals, first, hull[front], density_of(best))
@@ -55,6 +56,7 @@ pub fn best_as_starts_join(
     }
 
     while front + 1 < hull.size and totals.bends_up(hull[front], hull[front + 1], end) {
+      // The walk stays on the hull.
       invariant front < hull.size and first <= hull[front] < next
 
       // What's been passed is less dense than the best so far, or than the stretch from here.
@@ -128,6 +130,8 @@ pub fn best_as_starts_leave(
     invariant if end < ends.end and first > starts.start { totals.run(first - 1, end) > max_width }
     invariant has_passed(totals, first, start, density_of(best))
     invariant totals.has(best) and holds_off(best, density_of(seed), seed.start, seed.end)
+
+    // The best so far is within the limits, and as good as every stretch that ends earlier.
     invariant best == seed
       or (starts.start <= best.start < starts.end
         and ends.start <= best.end < ends.end

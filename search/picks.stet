@@ -133,6 +133,7 @@ fn windows_over(totals: Totals, section: Span, min_width: Width) -> List<Span> {
   steps = step_starts(totals, section, min_width)
   var windows = List<Span>(), step: Size = 0
   while step < steps.size {
+    // The windows stay in the section, and cover the tight stretches that start before this step.
     invariant every window in windows { is_inside(window, section) }
     invariant every to in 0..=section.end {
       every from in section.start..to {
