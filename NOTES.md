@@ -29,8 +29,8 @@ None. The owner has settled the earlier ones.
 - A minimum width of 0 or less allows any stretch that isn't empty.
 - A maximum below the minimum permits nothing. It isn't an error, since a list of minimum widths may
   well run past the maximum. A longest step that rounds to 0 or less permits nothing either.
-- A step whose own width is too large for the scale isn't refused. It's a dropout at any longest step,
-  and is allowed if there's none.
+- A step whose own width is too large for the scale isn't refused. It's a dropout at any longest
+  step, and is allowed if there's none.
 - A count of 0 or less gives no picks. The input is checked even then, and when no widths are given.
 - Picks may touch. Each is the best that's left, which needn't make the best set of picks overall.
   So one long climb can fill several picks, and amounts of 8, 9, 9, 8 give one pick of width 2.

@@ -139,15 +139,15 @@ until nothing was left. Joining the picks added about 0.1 s at most.
   width. Ties go as they do for items.
 - Each width and position that you give is scaled and rounded as `items_between` rounds a sample,
   and the search compares those whole numbers exactly.
-- A stretch's width is the difference between its rounded ends, and so is a gap between picks. Either
-  can be off by a scaled unit, depending on where it lies. If an exact fit matters, leave a scaled
-  unit of slack in the minimum and maximum widths, and in the joining distance.
+- A stretch's width is the difference between its rounded ends, and so is a gap between picks.
+  Either can be off by a scaled unit, depending on where it lies. If an exact fit matters, leave a
+  scaled unit of slack in the minimum and maximum widths, and in the joining distance.
 - A dropout is judged by the step's own width instead. That's the exact difference between its two
   positions as given, which is then scaled and rounded like any width, and counts as at least one
   scaled unit. So steps of the same width are treated alike, wherever they lie. One that's no wider
-  than `longest_step` is never a dropout, unless that limit rounds to 0 or less. Positions such as
-  i / 3 aren't exact as floats, so their steps differ in the last digits, which a very fine scale
-  can show.
+  than `longest_step` is never a dropout, unless that limit rounds to 0 or less.
+- Positions such as i / 3 aren't exact as floats, so their steps differ in the last digits. A very
+  fine scale can show that, and so can a longest step that's just under a half once it's scaled.
 - A sample whose position or level is NaN is missing, and is passed over. The rest keep their indexes.
 - Neighboring samples whose positions are equal, as given, make a stop. A stretch may run through
   one, and a change of level there is drift, which counts in no stretch. A stretch that begins at a
