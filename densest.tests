@@ -141,6 +141,15 @@ test "further stretches may touch earlier picks, and stop when no room is left" 
   expect top([], 2, count: 1).is_empty()
 }
 
+test "each pick is the best that's left, which needn't make the best set of picks" {
+  items = unit_items([8, 9, 9, 8])
+  expect top(items, 2, count: 9) == [Stretch { start: 1, end: 3, amount: 18, width: 2 }]
+  expect top(items, 2, 9, Options { barriers: [:before(2)] }) == [
+    Stretch { start: 0, end: 2, amount: 17, width: 2 },
+    Stretch { start: 2, end: 4, amount: 17, width: 2 },
+  ]
+}
+
 test "the widest stretch that can be a pick is found wherever it lies" {
   start = each(0..40)
   var items = unit_items(List.filled(50, 0))

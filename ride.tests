@@ -74,6 +74,13 @@ test "a range rules out a step that may hold drift" {
   expect best_around_stop((1.0, 100.0), (1.0, nan), [:range(1.0, 2.0)]) == (0, 1, 0.0, 1.0)
 }
 
+test "each stop that drifts can add a unit of rounding error, which a finer scale avoids" {
+  samples =
+    samples_of([(0.0, 0.49), (1.0, 0.51), (1.0, 0.49), (2.0, 0.51), (2.0, 0.49), (3.0, 0.51)])
+  expect summary(best_in_ride(samples, 1.0, 3.0)) == (0, 5, 3.0, 3.0)
+  expect summary(best_in_ride(samples, 100.0, 3.0)) == (0, 5, 0.06, 3.0)
+}
+
 fn picks_of(
   min_width: F64,
   count: Int,
@@ -187,6 +194,15 @@ test "a whole step's own width is exact, even if no float holds it" {
   expect lone_step(1.0, F64(far), 1.0, F64(far)) == far - 1
 }
 
+test "a step that's too wide for the scale isn't refused, and is a dropout at any longest step" {
+  samples = samples_of([(F64(Int.min_value()), 0.0), (-1.0, 10.0)])
+  found = best_in_ride(samples, 1.0, 0.0)
+  expect found?.first == 0 and found?.last == 1 and found?.whole_width == Int.max_value()
+
+  options = RideOptions { longest_step: F64(Int.max_value() - 1023) }
+  expect best_in_ride(samples, 1.0, 0.0, options) is none
+}
+
 test "a step is a dropout by its width, wherever it lies" (seed: Int) {
   var rng = random.new(seed)
 
@@ -293,6 +309,32 @@ test "a scale that's too coarse is refused, where a finer one works" {
   samples = samples_of([(0.0, 0.0), (0.0, 1.0), (0.4, 2.0), (1.0, 3.0)])
   expect best_in_ride(samples, 1.0, 1.0) fails :scale_too_coarse(2)
   expect summary(best_in_ride(samples, 10.0, 1.0)) == (1, 3, 2.0, 1.0)
+}
+
+test "a slow ride that's sampled each second needs a finer scale than thousandths of a mile" {
+  samples = samples_of([(0.0, 0.0), (0.0008, 1.0), (0.0016, 3.0), (0.0024, 4.0)])
+  expect best_in_ride(samples, 1000.0, 0.0) fails :scale_too_coarse(3)
+  found = best_in_ride(samples, 1e6, 0.0)
+  expect summary(found) == (1, 2, 2.0, 0.0008) and found?.whole_width == 800
+}
+
+test "all four searches name the same first problem" {
+  // The problems are mended one at a time, in the order that they're named.
+  (last_position, min_width, max_width, longest_step, problem) = each(
+    (1.0, nan, nan, nan, RideProblem.position_falls(2)),
+    (3.0, nan, nan, nan, RideProblem.min_width_out_of_range),
+    (3.0, 1.0, nan, nan, RideProblem.max_width_out_of_range),
+    (3.0, 1.0, 5.0, nan, RideProblem.longest_step_out_of_range),
+    (3.0, 1.0, 5.0, 5.0, RideProblem.range_backward(0)),
+  )
+  samples = samples_of([(0.0, 0.0), (2.0, 0.0), (last_position, 0.0)])
+  options = RideOptions { max_width, longest_step, barriers: [:range(2.0, 1.0)] }
+  expect best_in_ride(samples, 1000.0, min_width, options) fails named and named == problem
+  expect best_for_each_in_ride(samples, 1000.0, [min_width], options) fails named
+    and named == problem
+  expect top_in_ride(samples, 1000.0, min_width, 9, options) fails named and named == problem
+  expect joined_top_in_ride(samples, 1000.0, min_width, 9, nan, options) fails named
+    and named == problem
 }
 
 test "a limit that isn't finite or is too large is refused, even if there's nothing to search" {
@@ -410,6 +452,27 @@ test "picks aren't joined across a dropout" {
   expect joined(5, 1.5, RideOptions { longest_step: 1.5 }) == [(0, 9, 260.0, 7.0)]
   expect joined(5, 1.5, RideOptions { longest_step: 1.4 })
     == [(0, 6, 250.0, 4.5), (7, 9, 100.0, 1.0)]
+}
+
+test "a step across position 0 is joined or dropped by its own width" {
+  samples = samples_of([(-0.1, 9.0), (1.0, 5.0), (2.0, 0.0)])
+  allowed = RideOptions { goal: :lowest, longest_step: 1.1 }
+  stretches = joined_top_in_ride(samples, 10.0, 1.0, 9, 0.0, allowed)
+  expect stretches.map(it => summary(it)) == [(0, 2, -9.0, 2.1)] and stretches[0].whole_width == 21
+
+  dropped = RideOptions { goal: :lowest, longest_step: 1.0 }
+  expect joined_top_in_ride(samples, 10.0, 1.0, 9, 0.0, dropped).map(it => summary(it))
+    == [(1, 2, -5.0, 1.0)]
+}
+
+test "a range that rounds to a point keeps picks apart, and a wider one rules out their steps" {
+  samples = samples_of([(1.0, 0.0), (2.0, 5.0), (3.0, 9.0)])
+  narrow = RideOptions { barriers: [:range(1.96, 2.04)] }
+  expect joined_top_in_ride(samples, 10.0, 1.0, 9, 0.0, narrow).map(it => summary(it))
+    == [(0, 1, 5.0, 1.0), (1, 2, 4.0, 1.0)]
+
+  wide = RideOptions { barriers: [:range(1.94, 2.06)] }
+  expect joined_top_in_ride(samples, 10.0, 1.0, 9, 0.0, wide).is_empty()
 }
 
 test "a pick that would take a stretch past the maximum width starts a new one" {
