@@ -12,15 +12,11 @@ import ./ride/steps as ride_steps { steps_of }
 import ./ride_rules { fits_scale }
 import ./rules { is_best, is_best_left, is_first_problem, is_valid_input }
 import ./sample_rules { are_items_between, are_valid_samples, is_first_sample_problem }
-import ./search/barriers { sections_between }
 import ./search/input
+import ./search/item_search { ItemSearch }
 import ./search/joins
-import ./search/picks
-import ./search/proofs/answers { answer_is_best, answer_is_best_left }
 import ./search/samples as sampling
-import ./search/section { Limits }
 import ./search/stretch
-import ./search/totals { Totals }
 
 pub type Barrier = input.Barrier
 pub type Goal = input.Goal
@@ -43,13 +39,7 @@ pub fn best(items: [Item], min_width: Int, options: Options = Options {}) -> Str
   claim if fails problem { is_first_problem(items, options, problem) }
   claim if succeeds { is_best(items, min_width, options, result) }
 
-  running = Totals.of(items, options.goal)
-  sections = sections_between(options.barriers, items.size)
-  limits = Limits(min_width, options.max_width)
-  found = section.best_in_any(running, sections, limits)
-  answer = found.map(it => running.restored(it))
-  proof answer_is_best(running, sections, items, min_width, options, limits, found, answer)
-  answer
+  ItemSearch(items, options).best(min_width)
 }
 
 // Returns what `best` would for each of the minimum widths, which may be in any order. It takes at
@@ -67,16 +57,7 @@ pub fn best_for_each(
       and every at, min_width in min_widths { is_best(items, min_width, options, result[at]) }
   }
 
-  running = Totals.of(items, options.goal)
-  sections = sections_between(options.barriers, items.size)
-  found = section.best_for_each(running, sections, min_widths, options.max_width)
-  answers = found.map(answer => answer.map(it => running.restored(it)))
-  prove every at, min_width in min_widths { is_best(items, min_width, options, answers[at]) } by {
-    limits = Limits(min_width, options.max_width)
-    answer_is_best(running, sections, items, min_width, options, limits, found[at], answers[at])
-  }
-
-  answers
+  ItemSearch(items, options).best_for_each(min_widths)
 }
 
 // Returns up to `count` stretches. The first is what `best` returns, and each of the others is the
@@ -100,35 +81,7 @@ pub fn top(
     is_best_left(items, min_width, options, result, none)
   }
 
-  running = Totals.of(items, options.goal)
-  sections = sections_between(options.barriers, items.size)
-  limits = Limits(min_width, options.max_width)
-  found = picks.pick(running, sections, limits, count)
-  answers = found.map(it => running.restored(it))
-  prove every at, pick in answers {
-    is_best_left(items, min_width, options, answers[..at], pick)
-  } by {
-    answer_is_best_left(
-      running,
-      sections,
-      items,
-      min_width,
-      options,
-      limits,
-      found[..at],
-      answers[..at],
-      found[at],
-      pick,
-    )
-  }
-
-  prove if answers.size < count { is_best_left(items, min_width, options, answers, none) } by {
-    answer_is_best_left(
-      running, sections, items, min_width, options, limits, found, answers, none, none,
-    )
-  }
-
-  answers
+  ItemSearch(items, options).top(min_width, count)
 }
 
 // Makes item i from the change between samples i and i + 1, so a stretch runs from sample `start`
