@@ -4,17 +4,14 @@ pub module
 
 must not panic
 
-import ./ride/answer as ride_answer
-import ./ride/limits as ride_limits { min_width_in_units, options_for }
-import ./ride/proofs { items_are_valid, picks_agree, ride_answer_is_best, ride_picks_are_joined }
+import ./ride/answer
 import ./ride/request
-import ./ride/steps as ride_steps { steps_of }
+import ./ride/ride_search { RideSearch }
 import ./ride_rules { fits_scale }
 import ./rules { is_best, is_best_left, is_first_problem, is_valid_input }
 import ./sample_rules { are_items_between, are_valid_samples, is_first_sample_problem }
 import ./search/input
 import ./search/item_search { ItemSearch }
-import ./search/joins
 import ./search/samples as sampling
 import ./search/stretch
 
@@ -26,7 +23,7 @@ pub type Problem = input.Problem
 pub type RideBarrier = request.RideBarrier
 pub type RideOptions = request.RideOptions
 pub type RideProblem = request.RideProblem
-pub type RideStretch = ride_answer.RideStretch
+pub type RideStretch = answer.RideStretch
 pub type Sample = input.Sample
 pub type Stretch = stretch.Stretch
 
@@ -117,28 +114,7 @@ pub fn best_in_ride(
     ride_rules.is_best_left(samples, scale, min_width, options, [], result)
   }
 
-  steps = steps_of(samples, scale)
-  whole_min = min_width_in_units(min_width, scale)
-  whole_options = options_for(steps, samples, options, scale)
-  items = ride_steps.items_of(steps)
-  proof items_are_valid(steps, items, samples, scale)
-  found = best(items, whole_min, whole_options) catch _ { panic("a ride's items are valid") }
-
-  answer = found.map(it => ride_answer.in_samples(it, steps, samples, scale))
-  proof ride_answer_is_best(
-    steps,
-    items,
-    samples,
-    scale,
-    min_width,
-    options,
-    whole_options,
-    [],
-    [],
-    found,
-    answer,
-  )
-  answer
+  RideSearch(samples, scale, [min_width], options).best()
 }
 
 // Returns what `best_in_ride` would for each of the minimum widths, which may be in any order.
@@ -161,35 +137,7 @@ pub fn best_for_each_in_ride(
     }
   }
 
-  steps = steps_of(samples, scale)
-  whole_mins = min_widths.map(min_width => min_width_in_units(min_width, scale))
-  whole_options = options_for(steps, samples, options, scale)
-  items = ride_steps.items_of(steps)
-  proof items_are_valid(steps, items, samples, scale)
-  found = best_for_each(items, whole_mins, whole_options) catch _ {
-    panic("a ride's items are valid")
-  }
-
-  answers = found.map(answer => answer.map(it => ride_answer.in_samples(it, steps, samples, scale)))
-  prove every at, min_width in min_widths {
-    ride_rules.is_best_left(samples, scale, min_width, options, [], answers[at])
-  } by {
-    ride_answer_is_best(
-      steps,
-      items,
-      samples,
-      scale,
-      min_width,
-      options,
-      whole_options,
-      [],
-      [],
-      found[at],
-      answers[at],
-    )
-  }
-
-  answers
+  RideSearch(samples, scale, min_widths, options).best_for_each()
 }
 
 // Returns up to `count` stretches. The first is what `best_in_ride` returns, and each of the others
@@ -220,41 +168,7 @@ pub fn top_in_ride(
     ride_rules.is_best_left(samples, scale, min_width, options, result, none)
   }
 
-  steps = steps_of(samples, scale)
-  whole_min = min_width_in_units(min_width, scale)
-  whole_options = options_for(steps, samples, options, scale)
-  items = ride_steps.items_of(steps)
-  proof items_are_valid(steps, items, samples, scale)
-  found = top(items, whole_min, count, whole_options) catch _ { panic("a ride's items are valid") }
-
-  answers = found.map(it => ride_answer.in_samples(it, steps, samples, scale))
-  prove every at, pick in answers {
-    ride_rules.is_best_left(samples, scale, min_width, options, answers[..at], pick)
-  } by {
-    ride_answer_is_best(
-      steps,
-      items,
-      samples,
-      scale,
-      min_width,
-      options,
-      whole_options,
-      found[..at],
-      answers[..at],
-      found[at],
-      pick,
-    )
-  }
-
-  prove if answers.size < count {
-    ride_rules.is_best_left(samples, scale, min_width, options, answers, none)
-  } by {
-    ride_answer_is_best(
-      steps, items, samples, scale, min_width, options, whole_options, found, answers, none, none,
-    )
-  }
-
-  answers
+  RideSearch(samples, scale, [min_width], options).top(count)
 }
 
 // Returns the picks of `top_in_ride` in the order that they were ridden, and joins each to the
@@ -288,40 +202,5 @@ pub fn joined_top_in_ride(
       )
   }
 
-  steps = steps_of(samples, scale)
-  whole_min = min_width_in_units(min_width, scale)
-  whole_options = options_for(steps, samples, options, scale)
-  distance = sampling.scaled(joining_distance, scale) else fail :joining_distance_out_of_range
-  items = ride_steps.items_of(steps)
-  proof items_are_valid(steps, items, samples, scale)
-  found = top(items, whole_min, count, whole_options) catch _ { panic("a ride's items are valid") }
-
-  joined = joins.join(items, whole_options, found, distance)
-  answers = joined.map(it => ride_answer.in_samples(it, steps, samples, scale))
-
-  prove if top_in_ride(samples, scale, min_width, count, options) returns picked {
-    ride_rules.are_joined(samples, scale, min_width, joining_distance, options, picked, answers)
-  } by {
-    if top_in_ride(samples, scale, min_width, count, options) returns picked {
-      picks_agree(
-        steps,
-        items,
-        samples,
-        scale,
-        min_width,
-        count,
-        options,
-        whole_options,
-        found,
-        picked,
-        max(found.size, picked.size),
-      )
-      ride_picks_are_joined(
-        steps, items, samples, scale, min_width, joining_distance, options, whole_options, found,
-        picked, joined, answers,
-      )
-    }
-  }
-
-  answers
+  RideSearch(samples, scale, [min_width], options).joined_top(count, joining_distance)
 }
