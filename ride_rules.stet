@@ -3,8 +3,8 @@
 
 import ./ride/answer { RideStretch }
 import ./ride/request { RideBarrier, RideOptions, RideProblem }
-import ./ride/width { scaled_exactly }
 import ./sample_rules { has_units, is_valid_scale, level_at, position_at, units_of }
+import ./scaling { scaled_exactly }
 import ./search/input { Goal, Sample }
 
 // There's a sample at this index, and it isn't missing.

@@ -1,6 +1,6 @@
 // Gives a stretch of steps back in terms of the caller's samples.
 
-import big { Integer }
+import ../scaling { unscaled }
 import ../search/input { Sample }
 import ../search/stretch { Stretch }
 import ./steps { Step }
@@ -61,20 +61,4 @@ pub spec fn is_in_samples(
     and identical(answer.to, samples[answer.last].position)
     and answer.whole_amount == found.amount
     and answer.whole_width == found.width
-}
-
-// A float holds every whole number up to here.
-const most_exact = 1 << 53
-
-// The float that's nearest to `units / scale`.
-fn unscaled(units: Int, scale: F64) -> F64 {
-  // Making a larger total a float first would round twice, and a whole answer could be off by 1.
-  (fraction, exponent) = scale.frexp()
-  if not (-most_exact <= units <= most_exact)
-      and Integer.from_float(fraction.ldexp(53)) is some(digits)
-      and Integer.from_int(units).divide_to_float(digits) is some(quotient) {
-    return quotient.ldexp(53 - exponent)
-  }
-
-  F64(units) / scale
 }

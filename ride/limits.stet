@@ -5,11 +5,10 @@ import ../ride_rules {
   is_too_long, is_valid_limit, whole,
 }
 import ../rules { crosses_none, is_in_range }
+import ../scaling { scaled, scaled_width }
 import ../search/input { Barrier, Options, Sample }
-import ../search/samples { scaled }
 import ./request { RideBarrier, RideOptions, RideProblem }
 import ./steps { Step, is_path }
-import ./width { scaled_width }
 
 // A barrier in whole units. A point is a range that ends where it begins.
 data Range { from: Int, to: Int }

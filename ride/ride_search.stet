@@ -6,10 +6,10 @@ import ../ride_rules {
   is_true_of, is_valid_input, is_valid_recording, misses_all, whole, width_between,
 }
 import ../rules { amount_of, are_valid, totals_fit, width_of }
+import ../scaling { scaled }
 import ../search/input { Item, Options, Sample }
 import ../search/item_search { ItemSearch }
 import ../search/joins
-import ../search/samples { scaled }
 import ../search/stretch { Stretch }
 import ./answer { RideStretch, in_samples, is_in_samples }
 import ./limits { are_options_for, is_step_too_long, min_width_in_units, options_for }

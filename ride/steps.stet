@@ -6,8 +6,8 @@ import ../ride_rules {
 }
 import ../rules { max_total }
 import ../sample_rules { level_at, position_at, units_of }
+import ../scaling { WholeSample, is_usable_scale, scaled_sample }
 import ../search/input { Item, Sample }
-import ../search/samples { scaled }
 import ./request { RideProblem }
 
 // A move from sample `first` to sample `last`. Its two positions and its amount are in whole units.
@@ -21,9 +21,6 @@ pub fn items_of(steps: [Step]) -> List<Item> {
   steps.map(step => Item { amount: step.amount, width: step.to - step.from })
 }
 
-// A sample that isn't missing, in whole units.
-type Reading { index: Size, position: Int, level: Int }
-
 // Each step starts at the position where the one before ended. After a stop, it starts from the
 // stop's last sample, so the drift is in no step.
 pub fn steps_of(samples: [Sample], scale: F64) -> List<Step> fails RideProblem {
@@ -32,9 +29,9 @@ pub fn steps_of(samples: [Sample], scale: F64) -> List<Step> fails RideProblem {
   claim if succeeds { are_steps_before(samples, scale, samples.size, result) }
   claim if succeeds { is_path(result) }
 
-  if not (scale > 0.0 and scale.is_finite()) { fail :scale_out_of_range }
+  if not is_usable_scale(scale) { fail :scale_out_of_range }
 
-  var steps = List<Step>(), latest: Reading? = none
+  var steps = List<Step>(), latest: WholeSample? = none, latest_at: Size = 0
   var total: i128 = 0, lowest: i128 = 0, highest: i128 = 0
   spec var lowest_at = -1
   spec var highest_at = -1
@@ -47,12 +44,12 @@ pub fn steps_of(samples: [Sample], scale: F64) -> List<Step> fails RideProblem {
     // `latest` is the last of them that isn't missing, and it's where the last step ended.
     invariant (latest is none) == (previous(samples, index) == -1)
     invariant if latest is some(before) {
-      before.index == previous(samples, index)
-        and before.position == position_at(samples, scale, before.index)
-        and before.level == level_at(samples, scale, before.index)
-        and total == climb_to(samples, scale, before.index)
+      latest_at == previous(samples, index)
+        and before.position == position_at(samples, scale, latest_at)
+        and before.level == level_at(samples, scale, latest_at)
+        and total == climb_to(samples, scale, latest_at)
         and (steps.is_empty()
-          or is_same_place(samples, scale, steps[steps.size - 1].last, before.index))
+          or is_same_place(samples, scale, steps[steps.size - 1].last, latest_at))
     } else {
       steps.is_empty() and lowest == 0 and highest == 0 and total == 0
     }
@@ -86,38 +83,35 @@ pub fn steps_of(samples: [Sample], scale: F64) -> List<Step> fails RideProblem {
     }
 
     if sample.position.is_nan() or sample.level.is_nan() { continue }
-    position = scaled(sample.position, scale) else fail :sample_out_of_range(index)
-    level = scaled(sample.level, scale) else fail :sample_out_of_range(index)
+    next = scaled_sample(sample, scale) else fail :sample_out_of_range(index)
 
-    prove if latest is some(before) and sample.position == samples[before.index].position {
-      position == before.position
+    prove if latest is some(before) and sample.position == samples[latest_at].position {
+      next.position == before.position
     } by {
-      if latest is some(before) {
-        equal_numbers_round_alike(sample.position, samples[before.index].position, scale)
-      }
+      equal_numbers_round_alike(sample.position, samples[latest_at].position, scale)
     }
 
-    if latest is some(before) and sample.position != samples[before.index].position {
-      if sample.position < samples[before.index].position { fail :position_falls(index) }
-      if position <= before.position { fail :scale_too_coarse(index) }
+    if latest is some(before) and sample.position != samples[latest_at].position {
+      if sample.position < samples[latest_at].position { fail :position_falls(index) }
+      if next.position <= before.position { fail :scale_too_coarse(index) }
 
       // It's the running total that's limited, since drift can take it outside the levels' range.
-      amount = i128(level) - before.level
+      amount = i128(next.level) - before.level
       total += amount
       spec lowest_at = if total < lowest { index } else { lowest_at }
       spec highest_at = if total > highest { index } else { highest_at }
       lowest = min(lowest, total)
       highest = max(highest, total)
       origin = steps.first()?.from else before.position
-      if max(i128(position) - origin, highest - lowest) > Int.max_value() {
+      if max(i128(next.position) - origin, highest - lowest) > Int.max_value() {
         fail :total_too_large(index)
       }
 
       steps.push(Step {
-        first: before.index,
+        first: latest_at,
         last: index,
         from: before.position,
-        to: position,
+        to: next.position,
         amount: Int(amount),
       })
     }
@@ -125,7 +119,8 @@ pub fn steps_of(samples: [Sample], scale: F64) -> List<Step> fails RideProblem {
     spec lowest_at = if latest is none { index } else { lowest_at }
     spec highest_at = if latest is none { index } else { highest_at }
     spec origin_at = if latest is none { index } else { origin_at }
-    latest = Reading { index, position, level }
+    latest = next
+    latest_at = index
   }
 
   steps

@@ -4,6 +4,7 @@ import ../sample_rules {
   are_items_between, are_valid_before, are_valid_samples, is_change_at, is_first_sample_problem,
   level_at, position_at,
 }
+import ../scaling { is_usable_scale, scaled_sample }
 import ./input { Item, Problem, Sample }
 
 // The samples are rounded, and not their differences, so errors don't add up along a stretch.
@@ -12,12 +13,11 @@ pub fn items_between(samples: [Sample], scale: F64) -> List<Item> fails Problem 
   claim if fails problem { is_first_sample_problem(samples, scale, problem) }
   claim if succeeds { are_items_between(samples, scale, result) }
 
-  // A negative scale would turn each climb into a descent, and let falling positions through.
-  if not (scale > 0.0 and scale.is_finite()) { fail :scale_out_of_range }
+  if not is_usable_scale(scale) { fail :scale_out_of_range }
 
   var items = List<Item>()
   if samples.is_empty() { return items }
-  first = rounded(samples[0], scale) else fail :sample_out_of_range(0)
+  first = scaled_sample(samples[0], scale) else fail :sample_out_of_range(0)
   var last = first, lowest = first.level, highest = first.level
   spec var lowest_at = 0
   spec var highest_at = 0
@@ -38,7 +38,7 @@ pub fn items_between(samples: [Sample], scale: F64) -> List<Item> fails Problem 
     invariant 0 <= highest_at < index and level_at(samples, scale, highest_at) == highest
     invariant highest - lowest <= Int.max_value()
 
-    next = rounded(samples[index], scale) else fail :sample_out_of_range(index)
+    next = scaled_sample(samples[index], scale) else fail :sample_out_of_range(index)
     if next.position <= last.position { fail :width_not_positive(index - 1) }
 
     // No stretch is wider than the whole, or has more of an amount than the range of the levels.
@@ -55,28 +55,4 @@ pub fn items_between(samples: [Sample], scale: F64) -> List<Item> fails Problem 
   }
 
   items
-}
-
-// A sample in whole units.
-type Rounded { position: Int, level: Int }
-
-fn rounded(sample: Sample, scale: F64) -> Rounded? {
-  Rounded { position: try scaled(sample.position, scale), level: try scaled(sample.level, scale) }
-}
-
-// From here up, a float has no room for a half, and then it starts to skip whole numbers.
-pub const coarse = F64(1 << 52)
-
-// A measurement in whole units, or none if it isn't finite or is too large.
-pub fn scaled(number: F64, scale: F64) -> Int? {
-  product = number * scale
-  whole = try product.round().to_int()
-  if product.abs() < coarse { return whole }
-
-  // `mul_add` only rounds at the end, so this is exactly what the product lost.
-  lost = number.mul_add(scale, -product)
-
-  // A half goes in the product's direction, whichever sign `lost` has.
-  correction = if product > 0.0 { lost.round_half_ceiling() } else { -(-lost).round_half_ceiling() }
-  whole.checked_add(try correction.to_int())
 }

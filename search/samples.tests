@@ -1,5 +1,3 @@
-import random
-
 fn converted(pairs: [(F64, F64)], scale: F64 = 1.0) -> List<Item> {
   items_between(pairs.map(((position, level)) => Sample { position, level }), scale)
 }
@@ -50,20 +48,6 @@ test "a product is too large if it doesn't fit in an Int, either as a float or e
   // The first product is 2^63 - 1 and the second is -2^63 - 1. As floats, they're 2^63 and -2^63.
   expect converted([(0.0, 60_247_241_209.0)], scale: 153_092_023.0) fails :sample_out_of_range(0)
   expect converted([(0.0, -77_158_673_929.0)], scale: 119_537_721.0) fails :sample_out_of_range(0)
-}
-
-test "rounding keeps neighboring floats in order, at every size" (seed: Int) {
-  var rng = random.new(seed)
-  for bits in 0..=61 {
-    for scale in [1.0, 1.5, 0.1, 1e6, (1.0 + rng.float()).ldexp(rng.between(-900, 900))] {
-      // The first of these is where the floats' spacing changes.
-      for product in [1.0.ldexp(bits), (1.0 + rng.float()).ldexp(bits)] {
-        numbers = List.filled_by(8, at => F64.from_bits((product / scale).bits() - 4 + u64(at)))
-        rising = numbers.reversed().map(number => -number) + numbers
-        expect rising.map(number => scaled(number, scale) else panic("it fits")).is_sorted()
-      }
-    }
-  }
 }
 
 test "rises that are each too small to count still add up" {

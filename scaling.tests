@@ -1,5 +1,19 @@
 import random
-import ../ride_model
+import ./ride_model
+
+test "rounding keeps neighboring floats in order, at every size" (seed: Int) {
+  var rng = random.new(seed)
+  for bits in 0..=61 {
+    for scale in [1.0, 1.5, 0.1, 1e6, (1.0 + rng.float()).ldexp(rng.between(-900, 900))] {
+      // The first of these is where the floats' spacing changes.
+      for product in [1.0.ldexp(bits), (1.0 + rng.float()).ldexp(bits)] {
+        numbers = List.filled_by(8, at => F64.from_bits((product / scale).bits() - 4 + u64(at)))
+        rising = numbers.reversed().map(number => -number) + numbers
+        expect rising.map(number => scaled(number, scale) else panic("it fits")).is_sorted()
+      }
+    }
+  }
+}
 
 test "a width is rounded as a number of that size would be" {
   // The first three differences are floats, and the others aren't.
