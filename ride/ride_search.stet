@@ -12,7 +12,8 @@ import ../search/item_search { ItemSearch }
 import ../search/joins
 import ../search/stretch { Stretch }
 import ./answer { RideStretch, in_samples, is_in_samples }
-import ./limits { are_options_for, is_step_too_long, min_width_in_units, options_for }
+import ./dropouts { is_step_too_long }
+import ./limits { are_options_for, min_width_in_units, options_for }
 import ./request { RideOptions, RideProblem }
 import ./steps { Step, are_items_of, are_steps_before, is_path, items_of, steps_of }
 

@@ -2,6 +2,7 @@
 
 import ../rules { is_in_range, is_permitted, is_sound, is_valid_input, misses_all, width_of }
 import ./input { Barrier, Item, Options }
+import ./section { Limits }
 import ./stretch { Stretch }
 import ./totals { Totals, matches_items }
 
@@ -19,7 +20,7 @@ pub fn join(items: [Item], options: Options, picks: [Stretch], distance: Int) ->
   // The goal only matters to a search, and this one leaves the amounts as they are.
   totals = Totals.of(items, :highest) catch _ { panic("the items are valid") }
   has_barrier = barrier_marks(options.barriers, items.size)
-  max_width = options.max_width else Int.max_value()
+  limits = Limits(0, options.max_width)
 
   var in_order = copy picks
   in_order.sort_by_int(pick => pick.start)
@@ -38,7 +39,7 @@ pub fn join(items: [Item], options: Options, picks: [Stretch], distance: Int) ->
     // No barrier is inside a pick, so only the gap and its two edges can have one.
     if stretches.last() is some(before)
         and totals.width(before.end, pick.start) <= distance
-        and totals.width(before.start, pick.end) <= max_width
+        and totals.width(before.start, pick.end) <= limits.max
         and not has_barrier[before.end..pick.start + 1].has(true) {
       stretches[stretches.size - 1] = totals.stretch(before.start, pick.end)
     } else {

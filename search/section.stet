@@ -9,7 +9,8 @@ pub type Width = Int where it > 0
 // The least and the most that a stretch's width may be.
 pub data Limits { min: Width, max: Int }
 
-// Widths are whole and positive, so a minimum of 1 allows any stretch that isn't empty.
+// Widths are whole and positive, so a minimum of 1 allows any stretch that isn't empty. No
+// stretch is wider than the largest Int, so that stands for a maximum that wasn't given.
 pub fn Limits.new(min_width: Int, max_width: Int?) -> Limits {
   Limits { min: max(min_width, 1), max: max_width else Int.max_value() }
 }
