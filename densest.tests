@@ -1,9 +1,6 @@
 import random
-import ./model
-
-fn items_of(pairs: [(Int, Int)]) -> List<Item> {
-  pairs.map(((amount, width)) => Item { amount, width })
-}
+import ./tests/helpers { items_of, nan, outcome_of }
+import ./tests/model
 
 fn unit_items(amounts: [Int]) -> List<Item> { amounts.map(amount => Item { amount, width: 1 }) }
 
@@ -212,11 +209,6 @@ test "every small input matches the model, under every pair of limits" {
   }
 }
 
-fn problem_of(search: fn() fails Problem) -> Problem? {
-  search() catch problem { return problem }
-  none
-}
-
 test "each search names the first problem in every small input, however many it has" {
   most = Int.max_value()
   kinds = items_of([
@@ -238,9 +230,9 @@ test "each search names the first problem in every small input, however many it 
   for code in 0..kinds.size.pow(3) {
     items = List.filled_by(3, index => kinds[code / kinds.size.pow(index) % kinds.size])
     expected = model.problems(items, options).first()
-    expect problem_of(() => { _ = best(items, 1, options) }) == expected
-    expect problem_of(() => { _ = best_for_each(items, [1], options) }) == expected
-    expect problem_of(() => { _ = top(items, 1, 2, options) }) == expected
+    expect outcome_of(() => best(items, 1, options)).problem() == expected
+    expect outcome_of(() => best_for_each(items, [1], options)).problem() == expected
+    expect outcome_of(() => top(items, 1, 2, options)).problem() == expected
   }
 }
 
@@ -286,15 +278,9 @@ test "readings that are timed by the clock keep their widths at a fine scale" {
     == Stretch { start: 4, end: 5, amount: 9, width: ten_ms }
 }
 
-type Conversion = made(List<Item>) | refused(Problem)
-
-fn conversion_of(convert: fn() -> List<Item> fails Problem) -> Conversion {
-  :made(convert() catch problem { return :refused(problem) })
-}
-
 fn converts_as_model_does(samples: [Sample], scale: F64) -> Bool {
-  conversion_of(() => items_between(samples, scale))
-    == conversion_of(() => model.items_between(samples, scale))
+  outcome_of(() => items_between(samples, scale))
+    == outcome_of(() => model.items_between(samples, scale))
 }
 
 test "a ride's samples make the model's items" (seed: Int) {
@@ -349,7 +335,7 @@ test "any samples and scale make the model's items or its problem" (
 }
 
 test "every three odd samples make the model's items or its problem" {
-  numbers = [F64(Int.min_value()), -5e18, -0.5, 0.0, 0.4, 5e18, -F64(Int.min_value()), 0.0 / 0.0]
+  numbers = [F64(Int.min_value()), -5e18, -0.5, 0.0, 0.4, 5e18, -F64(Int.min_value()), nan]
   kinds = numbers.flat_map(position => numbers.map(level => Sample { position, level }))
   first = kinds[each(0..kinds.size)]
   for second in kinds {

@@ -3,13 +3,8 @@ import ./densest {
   Goal, RideBarrier, RideOptions, RideProblem, RideStretch, Sample, best_for_each_in_ride,
   best_in_ride, joined_top_in_ride, top_in_ride,
 }
-import ./ride_model
-
-const nan = 0.0 / 0.0
-
-fn samples_of(pairs: [(F64, F64)]) -> List<Sample> {
-  pairs.map(((position, level)) => Sample { position, level })
-}
+import ./tests/helpers { nan, outcome_of, samples_of }
+import ./tests/ride_model
 
 // Miles and feet, with stops at both ends and at mile 2.
 const ride = samples_of([
@@ -648,12 +643,6 @@ test "every two barriers on a short ride match the model" {
         == ride_model.best(samples, 1.0, min_width, options)
     }
   }
-}
-
-type Outcome<T> = found(T) | refused(RideProblem)
-
-fn outcome_of<T>(search: fn() -> T fails RideProblem) -> Outcome<T> {
-  :found(search() catch problem { return :refused(problem) })
 }
 
 fn ends_as_model_does(samples: [Sample], scale: F64, min_width: F64, options: RideOptions) -> Bool {

@@ -1,5 +1,5 @@
 import random
-import ./ride_model
+import ./tests/ride_model
 
 test "rounding keeps neighboring floats in order, at every size" (seed: Int) {
   var rng = random.new(seed)

@@ -1,8 +1,6 @@
-const nan = 0.0 / 0.0
+import ../tests/helpers { nan, samples_of }
 
-fn read(pairs: [(F64, F64)], scale: F64 = 1.0) -> List<Step> {
-  steps_of(pairs.map(((position, level)) => Sample { position, level }), scale)
-}
+fn read(pairs: [(F64, F64)], scale: F64 = 1.0) -> List<Step> { steps_of(samples_of(pairs), scale) }
 
 test "a step ends at a stop's first sample, and the next starts from its last" {
   expect read([(0.0, 0.0), (1.5, 2.0), (1.5, 9.0), (1.5, 7.0), (2.0, 6.0)], scale: 10.0) == [

@@ -1,5 +1,7 @@
+import ../tests/helpers { nan, samples_of }
+
 fn converted(pairs: [(F64, F64)], scale: F64 = 1.0) -> List<Item> {
-  items_between(pairs.map(((position, level)) => Sample { position, level }), scale)
+  items_between(samples_of(pairs), scale)
 }
 
 test "each item is the change from one sample to the next" {
@@ -62,7 +64,7 @@ test "positions have to rise, even after they're rounded" {
 }
 
 test "a sample that isn't a number, or is too large, is refused" {
-  bad = each(0.0 / 0.0, F64.infinity(), -1e19)
+  bad = each(nan, F64.infinity(), -1e19)
   expect converted([(bad, 0.0)]) fails :sample_out_of_range(0)
   expect converted([(0.0, 0.0), (1.0, bad)]) fails :sample_out_of_range(1)
 }
@@ -90,7 +92,7 @@ test "a total may reach the largest Int in either direction, and no further" {
 }
 
 test "a scale has to be positive and finite, whatever the samples are" {
-  scale = each(0.0, -0.0, -1.0, -1e-300, 0.0 / 0.0, F64.infinity(), -F64.infinity())
+  scale = each(0.0, -0.0, -1.0, -1e-300, nan, F64.infinity(), -F64.infinity())
   expect converted([(2.0, 0.0), (1.0, 5.0)], scale) fails :scale_out_of_range
   expect converted([(1.0, 0.0), (2.0, 5.0)], scale) fails :scale_out_of_range
   expect converted([], scale) fails :scale_out_of_range

@@ -1,8 +1,8 @@
+import ../tests/helpers { items_of }
+
 const most = Int.max_value()
 
-fn totals_of(pairs: [(Int, Int)]) -> Totals {
-  Totals.of(pairs.map(((amount, width)) => Item { amount, width }), :highest)
-}
+fn totals_of(pairs: [(Int, Int)]) -> Totals { Totals.of(items_of(pairs), :highest) }
 
 test "a stretch has the totals of its items" {
   totals = totals_of([(5, 1), (-2, 3), (9, 4), (1, 1)])

@@ -1,7 +1,7 @@
 // A slow, plain version of the package, written from the spec's words. It uses none of its code.
 
 import big { Integer }
-import ./densest { Item, Options, Problem, Sample, Stretch }
+import ../densest { Item, Options, Problem, Sample, Stretch }
 
 // Checks every stretch in order, and keeps the first that has the best average.
 pub fn best(items: [Item], min_width: Int, options: Options) -> Stretch? {

@@ -1,8 +1,8 @@
-// A slow, plain search of a ride, written from the ticket's words. It makes no items, and uses none
-// of the package's code.
+// A slow, plain search of a ride, written from the rules in README.md and NOTES.md. It makes no
+// items, and uses none of the package's code.
 
 import big { Integer }
-import ./densest { RideBarrier, RideOptions, RideProblem, RideStretch, Sample }
+import ../densest { RideBarrier, RideOptions, RideProblem, RideStretch, Sample }
 import ./model { fraction_of, is_too_large, nearest }
 
 // A sample that isn't missing, with its position as given, and both of its values in whole units.
