@@ -1,4 +1,9 @@
-import ../tests/helpers { nan, samples_of }
+// Making items from samples.
+
+import random
+import ../densest { Item, Options, Sample, Stretch, best, items_between }
+import ./helpers { nan, outcome_of, samples_of }
+import ./model
 
 fn converted(pairs: [(F64, F64)], scale: F64 = 1.0) -> List<Item> {
   items_between(samples_of(pairs), scale)
@@ -102,4 +107,83 @@ test "a scale may be very small or very large" {
   expected = [Item { amount: -3, width: 2 }]
   expect converted([(0.0, 0.0), (2e300, -3e300)], scale: 1e-300) == expected
   expect converted([(0.0, 0.0), (2e-300, -3e-300)], scale: 1e300) == expected
+}
+
+test "readings that are timed by the clock keep their widths at a fine scale" {
+  // A meter is read every 10 ms, in Unix time. The scale keeps six decimals of each reading.
+  samples = List.filled_by(6, index => Sample {
+    position: F64(1_799_000_000_000 + 10 * index),
+    level: 0.000_001 * F64(index * index),
+  })
+
+  items = items_between(samples, 1e6)
+  ten_ms = 10_000_000
+  expect items.map(item => item.width) == List.filled(5, ten_ms)
+  expect best(items, ten_ms, Options { max_width: ten_ms })
+    == Stretch { start: 4, end: 5, amount: 9, width: ten_ms }
+}
+
+fn converts_as_model_does(samples: [Sample], scale: F64) -> Bool {
+  outcome_of(() => items_between(samples, scale))
+    == outcome_of(() => model.items_between(samples, scale))
+}
+
+test "a ride's samples make the model's items" (seed: Int) {
+  var rng = random.new(seed)
+  for scale in [0.25, 1.0, 3.0, 10.0, 1000.0] {
+    // Eighths often make halves. Positions are far enough apart to rise at each of these scales.
+    samples = List.filled_by(rng.below(40), index => Sample {
+      position: F64(80 * (index - 20) + rng.below(40)) / 8.0,
+      level: F64(rng.between(-400, 400)) / 8.0,
+    })
+
+    expect items_between(samples, scale) == model.items_between(samples, scale)
+  }
+}
+
+test "whole samples at a whole scale lose nothing, however large they are" (seed: Int) {
+  var rng = random.new(seed)
+  for bits in 1..=53 {
+    scale = rng.between(1, 1 << min(61 - bits, 53))
+    positions = [rng.between(-(1 << bits), 0), rng.between(1, 1 << bits)]
+    levels = List.filled_by(2, _ => rng.between(-(1 << bits), 1 << bits))
+    samples =
+      List.filled_by(2, at => Sample { position: F64(positions[at]), level: F64(levels[at]) })
+    expect items_between(samples, F64(scale)) == [
+      Item {
+        amount: (levels[1] - levels[0]) * scale,
+        width: (positions[1] - positions[0]) * scale,
+      },
+    ]
+  }
+}
+
+test "a product of any size is rounded as the model rounds it" (seed: Int) {
+  var rng = random.new(seed)
+  for bits in 0..=66 {
+    // A scale with few digits often makes halves.
+    for scale in [1.5, 2.5, 0.1, 1e6, (1.0 + rng.float()).ldexp(rng.between(-900, 900))] {
+      number = (1.0 + rng.float()).ldexp(bits) / scale
+      for level in [number, -number] {
+        samples = [Sample { position: 0.0, level: 0.0 }, Sample { position: number, level }]
+        expect converts_as_model_does(samples, scale)
+      }
+    }
+  }
+}
+
+test "any samples and scale make the model's items or its problem" (
+  samples: List<Sample>,
+  scale: F64,
+) {
+  expect converts_as_model_does(samples, scale)
+}
+
+test "every three odd samples make the model's items or its problem" {
+  numbers = [F64(Int.min_value()), -5e18, -0.5, 0.0, 0.4, 5e18, -F64(Int.min_value()), nan]
+  kinds = numbers.flat_map(position => numbers.map(level => Sample { position, level }))
+  first = kinds[each(0..kinds.size)]
+  for second in kinds {
+    for third in kinds { expect converts_as_model_does([first, second, third], 1.0) }
+  }
 }
