@@ -3,6 +3,7 @@
 
 import ./ride/answer { RideStretch }
 import ./ride/request { RideBarrier, RideOptions, RideProblem }
+import ./rules { max_total }
 import ./sample_rules { has_units, is_valid_scale, level_at, position_at, units_of }
 import ./scaling { scaled_exactly }
 import ./search/input { Goal, Sample }
@@ -63,11 +64,10 @@ pub spec fn is_move_lost(samples: [Sample], scale: F64, at: Int) -> Bool {
 
 // The totals from each earlier sample to this one fit in an Int.
 pub spec fn totals_fit_at(samples: [Sample], scale: F64, at: Int) -> Bool {
-  most = Int.max_value()
   every earlier in 0..at {
     if is_present(samples, earlier) {
-      width_between(samples, scale, earlier, at) <= most
-        and -most <= amount_between(samples, scale, earlier, at) <= most
+      width_between(samples, scale, earlier, at) <= max_total
+        and -max_total <= amount_between(samples, scale, earlier, at) <= max_total
     }
   }
 }

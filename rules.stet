@@ -4,7 +4,8 @@
 import ./search/input { Barrier, Goal, Item, Options, Problem }
 import ./search/stretch { Stretch }
 
-// It's a constant so that a `proved require` can use it. AGENTS.md says why those can't call code.
+// The furthest from 0 that any total may be, for items, samples and rides alike. It's a constant so
+// that a `proved require` can use it. AGENTS.md says why those can't call code.
 pub const max_total = Int.max_value()
 
 pub spec fn amount_of(items: [Item], start: Int, end: Int) -> Int {

@@ -1,6 +1,7 @@
 // What `items_between` promises, in terms of the caller's own samples. Its claims are written with
 // these definitions, which use none of its code.
 
+import ./rules { max_total }
 import ./search/input { Item, Problem, Sample }
 
 // A measurement in whole units, or none if that isn't an Int. A product of 2^52 or more gets back
@@ -47,10 +48,11 @@ pub spec fn rises_to(samples: [Sample], scale: F64, at: Int) -> Bool {
 
 // The change from each earlier sample to this one fits in an Int.
 pub spec fn changes_fit(samples: [Sample], scale: F64, at: Int) -> Bool {
-  most = Int.max_value()
   every earlier in 0..at {
-    position_at(samples, scale, at) - position_at(samples, scale, earlier) <= most
-      and -most <= level_at(samples, scale, at) - level_at(samples, scale, earlier) <= most
+    position_at(samples, scale, at) - position_at(samples, scale, earlier) <= max_total
+      and -max_total
+        <= level_at(samples, scale, at) - level_at(samples, scale, earlier)
+        <= max_total
   }
 }
 

@@ -67,7 +67,15 @@ pub fn best_as_starts_join(
         max(density_of(best), totals.slope(hull[front], end)),
       )
 
-      proof step_is_safe(totals, first, hull[front], hull[front + 1], next, end, density_of(best))
+      proof advance_is_safe(
+        totals,
+        first,
+        hull[front],
+        hull[front + 1],
+        next,
+        end,
+        density_of(best),
+      )
       front += 1
     }
 
@@ -157,7 +165,7 @@ pub fn best_as_starts_leave(
       invariant has_passed(totals, first, start, max(density_of(best), totals.slope(start, end)))
 
       spec next = links[start - starts.start]
-      proof step_is_safe(totals, first, start, next, starts.end, end, density_of(best))
+      proof advance_is_safe(totals, first, start, next, starts.end, end, density_of(best))
       start = links[start - starts.start]
     }
 

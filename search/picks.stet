@@ -13,12 +13,12 @@ import ./totals { Totals, slope_is_between }
 
 part proofs/picks
 
-// A step is the fewest items that are wide enough. A stretch that starts within one step can be cut
-// by the end of the next, and after one more it would have two parts that are wide enough.
-const overlap_steps = 2
+// A block is the fewest items that are wide enough. A stretch that starts within one block can be
+// cut by the end of the next, and after one more it would have two parts that are wide enough.
+const overlap_blocks = 2
 
 // This only affects speed. Longer windows waste less on overlap, but take longer to search again.
-const stride_steps = 4
+const stride_blocks = 4
 
 // A window's best stretch. Later picks may have taken some of its items.
 type Candidate { window: Span, stretch: Stretch } where stretch.width > 0
@@ -130,32 +130,36 @@ fn windows_over(totals: Totals, section: Span, min_width: Width) -> List<Span> {
     }
   }
 
-  steps = step_starts(totals, section, min_width)
-  var windows = List<Span>(), step: Size = 0
-  while step < steps.size {
-    // The windows stay in the section, and cover the tight stretches that start before this step.
+  blocks = block_starts(totals, section, min_width)
+  var windows = List<Span>(), block: Size = 0
+  while block < blocks.size {
+    // The windows stay in the section, and cover the tight stretches that start before this block.
     invariant every window in windows { is_inside(window, section) }
     invariant every to in 0..=section.end {
       every from in section.start..to {
-        if from < (steps.get(step) else section.end) and is_tight(totals, min_width, from, to) {
+        if from < (blocks.get(block) else section.end) and is_tight(totals, min_width, from, to) {
           is_covered(windows, from, to)
         }
       }
     }
 
-    next = step + stride_steps
+    next = block + stride_blocks
 
-    windows.push(Span { start: steps[step], end: steps.get(next + overlap_steps) else section.end })
-    step = next
+    windows.push(Span {
+      start: blocks[block],
+      end: blocks.get(next + overlap_blocks) else section.end,
+    })
+
+    block = next
   }
 
   windows
 }
 
-// Divides a section into steps, of which only the last may be too narrow.
-fn step_starts(totals: Totals, section: Span, min_width: Width) -> List<Size> {
+// Divides a section into blocks, of which only the last may be too narrow.
+fn block_starts(totals: Totals, section: Span, min_width: Width) -> List<Size> {
   proved require section.end <= totals.item_count()
-  claim are_steps(totals, result, section, min_width)
+  claim are_blocks(totals, result, section, min_width)
 
   var starts: List<Size> = [section.start]
   for at in section.start..section.end {

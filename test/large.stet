@@ -31,7 +31,8 @@ fn run(shape: Shape, items: [Item], min_width: Int, max_width: Int?) {
   after_best = Clock.monotonic()
   picks = densest.top(items, min_width, count: item_count, options: options)
   after_top = Clock.monotonic()
-  answers = densest.best_for_each(items, List.filled_by(4, step => min_width << step), options)
+  answers =
+    densest.best_for_each(items, List.filled_by(4, doublings => min_width << doublings), options)
   finished = Clock.monotonic()
 
   if best is none or picks.first() != best or answers[0] != best { panic("the searches disagree") }

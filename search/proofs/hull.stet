@@ -25,7 +25,7 @@ spec fn has_passed(totals: Totals, first: Int, corner: Int, bound: Int) -> Bool 
 }
 
 // Moving to the next corner passes only what's less dense than the new candidate, or than `bound`.
-proof fn step_is_safe(
+proof fn advance_is_safe(
   totals: Totals,
   first: Int,
   from: Int,

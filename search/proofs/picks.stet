@@ -9,13 +9,13 @@ spec fn is_tight(totals: Totals, min_width: Int, start: Int, end: Int) -> Bool {
   }
 }
 
-spec fn is_step(totals: Totals, start: Int, end: Int, min_width: Int) -> Bool {
+spec fn is_block(totals: Totals, start: Int, end: Int, min_width: Int) -> Bool {
   start < end and totals.run(start, end) >= min_width
 }
 
-spec fn are_steps(totals: Totals, starts: [Size], section: Span, min_width: Int) -> Bool {
+spec fn are_blocks(totals: Totals, starts: [Size], section: Span, min_width: Int) -> Bool {
   starts.first() == section.start and every at in 1..starts.size {
-    starts[at] < section.end and is_step(totals, starts[at - 1], starts[at], min_width)
+    starts[at] < section.end and is_block(totals, starts[at - 1], starts[at], min_width)
   }
 }
 
