@@ -32,6 +32,7 @@ pub fn steps_of(samples: [Sample], scale: F64) -> List<Step> fails RideProblem {
   if not is_usable_scale(scale) { fail :scale_out_of_range }
 
   var steps = List<Step>(), latest: WholeSample? = none, latest_at: Size = 0
+  steps.reserve(samples.size)
   var total: i128 = 0, lowest: i128 = 0, highest: i128 = 0
   spec var lowest_at = -1
   spec var highest_at = -1

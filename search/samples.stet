@@ -17,6 +17,7 @@ pub fn items_between(samples: [Sample], scale: F64) -> List<Item> fails Problem 
 
   var items = List<Item>()
   if samples.is_empty() { return items }
+  items.reserve(samples.size - 1)
   first = scaled_sample(samples[0], scale) else fail :sample_out_of_range(0)
   var last = first, lowest = first.level, highest = first.level
   spec var lowest_at = 0
