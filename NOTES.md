@@ -35,11 +35,13 @@ Limits and picks:
 
 What's checked:
 - All of the input is checked even if there's nothing to find. That covers a count of 0 or less, an
-  empty list of minimum widths, fewer than two samples, a ride that never moves, and no picks to join.
-- An item or a sample has to be valid even if no stretch could use it, as when a barrier rules it out
-  or it's in the middle of a stop.
+  empty list of minimum widths, fewer than two samples, a ride that never moves, and no picks to
+  join.
+- An item or a sample has to be valid even if no stretch could use it, as when a barrier rules it
+  out or it's in the middle of a stop.
 - The limit on totals counts runs that cross barriers and dropouts too, but it doesn't count drift.
-- A position that falls, or a range that's backward, is refused as such even if rounding would hide it.
+- A position that falls, or a range that's backward, is refused as such even if rounding would hide
+  it.
 
 Stops and missing samples:
 - Two samples at the same position make a stop even if there are missing ones between them. 0 and -0
@@ -49,7 +51,7 @@ Stops and missing samples:
 Rounding:
 - A range that's in order, and whose ends round to the same position, acts as a point.
 - A number's product with the scale counts as a half if it's one in floats, as 0.15 at a scale of 10
-  is. It's too large if it doesn't fit in an Int, either exactly or as a float. The same goes for the
-  product of a step's exact width, even where no float holds that width.
+  is. It's too large if it doesn't fit in an Int, either exactly or as a float. The same goes for
+  the product of a step's exact width, even where no float holds that width.
 - A step whose own width is too large for the scale isn't refused. It's a dropout at any longest
   step, and is allowed if there's none.
