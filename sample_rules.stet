@@ -49,10 +49,9 @@ pub spec fn rises_to(samples: [Sample], scale: F64, at: Int) -> Bool {
 // The change from each earlier sample to this one fits in an Int.
 pub spec fn changes_fit(samples: [Sample], scale: F64, at: Int) -> Bool {
   every earlier in 0..at {
-    position_at(samples, scale, at) - position_at(samples, scale, earlier) <= max_total
-      and -max_total
-        <= level_at(samples, scale, at) - level_at(samples, scale, earlier)
-        <= max_total
+    width = position_at(samples, scale, at) - position_at(samples, scale, earlier)
+    amount = level_at(samples, scale, at) - level_at(samples, scale, earlier)
+    width <= max_total and -max_total <= amount <= max_total
   }
 }
 
