@@ -183,11 +183,9 @@ proof fn answer_is_best_left(
   claim ride.is_next(min_width, given_picks, answer)
 
   RideSearch { samples, scale, options, steps, items, .. } = ride
-  all_in_order(steps, samples, scale)
   if found is some(best) and answer is some(given) {
     totals_match(steps, items, samples, scale, best.start, best.end)
     permitted_match(ride, min_width, best.start, best.end)
-    misses_match(ride, picks, given_picks, best.start, best.end)
   }
 
   prove every last in 0..samples.size {
